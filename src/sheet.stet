@@ -1,0 +1,21 @@
+// A sheet is the history of what was done to the bath. It holds no pixels, and only whole numbers,
+// so that it means the same thing in any terminal.
+
+// The bath is measured from its center, with y growing downward. An ordinary terminal shows about
+// 18,000 by 10,000 of it, and `max_coordinate` is far past the edge of any real one.
+pub const max_coordinate = 10_000_000
+pub const ink_count = 6
+
+pub type Coordinate = Int where -max_coordinate <= it <= max_coordinate
+pub type Radius = Int where 1 <= it <= max_coordinate
+
+// A position in the palette.
+pub type Ink = Int where 0 <= it < ink_count
+
+pub data Spot { x: Coordinate, y: Coordinate }
+pub data Drop { center: Spot, radius: Radius, ink: Ink }
+
+// One thing that the marbler did.
+pub type Move = | drop(Drop)
+
+pub data Sheet { moves: List<Move> = [] }
