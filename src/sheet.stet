@@ -18,4 +18,11 @@ pub data Drop { center: Spot, radius: Radius, ink: Ink }
 // One thing that the marbler did.
 pub type Move = | drop(Drop)
 
+// Returns the places that a tool touched.
+pub fn Move.spots(self) -> List<Spot> {
+  match self {
+    :drop(drop) => [drop.center]
+  }
+}
+
 pub data Sheet { moves: List<Move> = [] }

@@ -1,0 +1,65 @@
+// Which part of the bath each cell of the terminal shows. A cell is two square pixels, one above
+// the other, and the middle cell shows the center of the bath.
+import ./flow { Point }
+import ./sheet { Coordinate, Move, Spot, max_coordinate }
+
+// At least this much of the bath is always shown.
+pub const min_width = 18_000
+pub const min_height = 10_000
+
+// A number of columns or rows, which a terminal reports in 16 bits.
+pub type Cells = Int where 1 <= it <= 65_535
+
+// The side of a pixel, in the bath's units.
+type Pitch = Int where 1 <= it <= 2 * max_coordinate + 1
+
+pub data Viewport { columns: Cells, rows: Cells, pitch: Pitch }
+
+// Returns the smallest cell for which this coordinate falls within a line of `cells`.
+fn cell_size_to_show(coordinate: Coordinate, cells: Cells) -> Pitch {
+  cells_beyond_middle = if coordinate < 0 { cells / 2 } else { (cells - 1) / 2 }
+  2 * coordinate.abs() / (2 * cells_beyond_middle + 1) + 1
+}
+
+// Returns the closest view that has every place where a move was made. So work that was done at
+// the edge of a wide window isn't cut off in a narrow one.
+pub fn Viewport.fit(moves: [Move], columns: Cells, rows: Cells) -> Viewport {
+  var pitch: Pitch = max(min_width.ceil_div(columns), min_height.ceil_div(2 * rows))
+  for move in moves {
+    for spot in move.spots() { pitch = max(pitch, pitch_to_show(spot, columns, rows)) }
+  }
+
+  Viewport { columns, rows, pitch }
+}
+
+fn pitch_to_show(spot: Spot, columns: Cells, rows: Cells) -> Pitch {
+  max(cell_size_to_show(spot.x, columns), cell_size_to_show(spot.y, rows).ceil_div(2))
+}
+
+// Returns the column and row of a spot, which may be off the screen.
+pub fn Viewport.cell_of(self, spot: Spot) -> (Int, Int) {
+  column = @columns / 2 + (2 * spot.x + @pitch).floor_div(2 * @pitch)
+  row = @rows / 2 + (spot.y + @pitch).floor_div(2 * @pitch)
+  (column, row)
+}
+
+// Returns whether a move could be made here without making the view zoom out.
+pub fn Viewport.shows(self, spot: Spot) -> Bool { pitch_to_show(spot, @columns, @rows) <= @pitch }
+
+// Returns the spot that's so many cells from another, or none if that's off the screen.
+pub fn Viewport.step(self, from: Spot, columns: i8, rows: i8) -> Spot? {
+  to = Spot {
+    x: try Coordinate.of(from.x + Int(columns) * @pitch),
+    y: try Coordinate.of(from.y + Int(rows) * 2 * @pitch),
+  }
+
+  if @shows(to) { to } else { none }
+}
+
+// Returns the center of a pixel. `line` counts half rows from the top.
+pub fn Viewport.pixel_center(self, column: Int, line: Int) -> Point {
+  Point {
+    x: F64(column - @columns / 2) * F64(@pitch),
+    y: (F64(line - @rows / 2 * 2) - 0.5) * F64(@pitch),
+  }
+}
