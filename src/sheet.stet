@@ -12,6 +12,15 @@ pub type Radius = Int where 1 <= it <= max_coordinate
 // A position in the palette.
 pub type Ink = Int where 0 <= it < ink_count
 
+pub fn following_ink(ink: Ink) -> Ink { (ink + 1) % ink_count }
+
+pub table Direction | x: i8 | y: i8 {
+  up                | 0     | -1
+  down              | 0     | 1
+  left              | -1    | 0
+  right             | 1     | 0
+}
+
 pub data Spot { x: Coordinate, y: Coordinate }
 pub data Drop { center: Spot, radius: Radius, ink: Ink }
 

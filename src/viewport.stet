@@ -56,6 +56,15 @@ pub fn Viewport.step(self, from: Spot, columns: i8, rows: i8) -> Spot? {
   if @shows(to) { to } else { none }
 }
 
+// Returns this spot if it's on the screen, and otherwise one at the edge that it's beyond.
+pub fn Viewport.bring_in(self, spot: Spot) -> Spot {
+  if @shows(spot) { return spot }
+  Spot {
+    x: spot.x.clamp(-(@columns / 2) * @pitch, (@columns - 1) / 2 * @pitch),
+    y: spot.y.clamp(-(@rows / 2) * 2 * @pitch, (@rows - 1) / 2 * 2 * @pitch),
+  }
+}
+
 // Returns the center of a pixel. `line` counts half rows from the top.
 pub fn Viewport.pixel_center(self, column: Int, line: Int) -> Point {
   Point {

@@ -39,3 +39,8 @@ test "working where the cursor can go doesn't change the zoom" (
     expect Viewport.fit([drop_at(spot)], columns, rows) == viewport
   }
 }
+
+test "any spot can be brought onto the screen" (spot: Spot, columns: Cells, rows: Cells) {
+  viewport = Viewport.fit([], columns, rows)
+  expect is_on_screen(viewport, viewport.bring_in(spot))
+}

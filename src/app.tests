@@ -1,0 +1,42 @@
+fn after(commands: [Command]) -> App {
+  var app = App.new()
+  for command in commands { app.obey(command) }
+  app
+}
+
+fn drops(app: App) -> List<Drop> {
+  app.sheet.moves.filter_map(move => if move is :drop(drop) { drop } else { none })
+}
+
+fn inks_dropped(commands: [Command]) -> List<Ink> { drops(after(commands)).map(drop => drop.ink) }
+
+test "drops on one spot take the inks in turn" {
+  expect inks_dropped([:pick_ink(4), :drop, :drop, :drop]) == [4, 5, 0]
+}
+
+test "each new spot starts from the ink that was picked" {
+  expect inks_dropped([:pick_ink(2), :drop, :drop, :go(:left, :walk), :drop, :drop]) == [2, 3, 2, 3]
+}
+
+test "an ink that was just picked is used, even on top of itself" {
+  expect inks_dropped([:drop, :pick_ink(0), :drop, :pick_ink(3), :drop]) == [0, 0, 3]
+}
+
+test "the drop's size stops at the smallest and the largest" {
+  expect after(List.filled(9, Command.resize_tool(1))).drop_size == 4
+  expect drops(after(List.filled(9, Command.resize_tool(-1)) + [Command.drop]))[0].radius == 450
+}
+
+test "the cursor stops at the edge, and comes back to the very same spot" {
+  app = after(List.filled(9, Command.go(:up, :leap)))
+  expect app.viewport.cell_of(app.cursor) == (40, 0)
+  expect after([:go(:right, :leap), :go(:left, :leap)]).cursor == App.new().cursor
+}
+
+test "a resize keeps the cursor on the screen" {
+  var app = App.new()
+  app.resize(200, 10)
+  for _ in 0..30 { app.obey(:go(:left, :leap)) }
+  app.resize(40, 40)
+  expect app.viewport.cell_of(app.cursor) == (0, 20)
+}

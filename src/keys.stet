@@ -1,0 +1,36 @@
+// What each key does to the bath.
+import extra/tui { Event }
+import ./app { Command }
+import ./sheet { Direction, Ink }
+
+pub fn command_for(event: Event) -> Command? {
+  :key(key, mods) = event else return none
+  if mods is not :plain | :shift { return none }
+  if key is :char(char) { return command_for_char(char) }
+  :go(try arrow_direction(key), if mods.has_shift { :leap } else { :walk })
+}
+
+table arrow_direction(key: tui.Key) -> Direction? {
+  :up    => :up
+  :down  => :down
+  :left  => :left
+  :right => :right
+  else   => none
+}
+
+fn command_for_char(char: Char) -> Command? {
+  match char {
+    'h' => :go(:left, :walk)
+    'j' => :go(:down, :walk)
+    'k' => :go(:up, :walk)
+    'l' => :go(:right, :walk)
+    'H' => :go(:left, :leap)
+    'J' => :go(:down, :leap)
+    'K' => :go(:up, :leap)
+    'L' => :go(:right, :leap)
+    ' ' => :drop
+    '+' | '=' => :resize_tool(1)
+    '-' | '_' => :resize_tool(-1)
+    else => :pick_ink(try Ink.of(Int(char) - Int('1')))
+  }
+}
