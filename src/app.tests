@@ -5,7 +5,7 @@ fn after(commands: [Command]) -> App {
 }
 
 fn drops(app: App) -> List<Drop> {
-  app.sheet.moves.filter_map(move => if move is :drop(drop) { drop } else { none })
+  app.tray.sheet.moves.filter_map(move => if move is :drop(drop) { drop } else { none })
 }
 
 fn inks_dropped(commands: [Command]) -> List<Ink> { drops(after(commands)).map(drop => drop.ink) }
@@ -39,4 +39,13 @@ test "a resize keeps the cursor on the screen" {
   for _ in 0..30 { app.obey(:go(:left, :leap)) }
   app.resize(40, 40)
   expect app.viewport.cell_of(app.cursor) == (0, 20)
+}
+
+test "after an undo, the next ring has the ink of the one that was undone" {
+  expect inks_dropped([:drop, :drop, :drop, :undo, :drop]) == [0, 1, 2]
+}
+
+test "clearing a bath that's already clear isn't a step to undo" {
+  expect inks_dropped([:drop, :clear, :clear]) == []
+  expect inks_dropped([:drop, :clear, :clear, :undo]) == [0]
 }

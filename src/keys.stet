@@ -29,6 +29,9 @@ fn command_for_char(char: Char) -> Command? {
     'K' => :go(:up, :leap)
     'L' => :go(:right, :leap)
     ' ' => :drop
+    'x' => :clear
+    'u' => :undo
+    'r' => :redo
     '+' | '=' => :resize_tool(1)
     '-' | '_' => :resize_tool(-1)
     else => :pick_ink(try Ink.of(Int(char) - Int('1')))

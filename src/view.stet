@@ -18,7 +18,7 @@ pub fn show(edit app: App, support: ColorSupport) {
   ui.with_size((columns, rows) => {
     // A tiny window may have no room for the bath at all.
     app.resize(Cells.of(columns) else return, Cells.of(rows) else return)
-    picture = Picture.paint(flows_of(app.sheet.moves), app.viewport)
+    picture = Picture.paint(flows_of(app.tray.sheet.moves), app.viewport)
     ui.canvas((edit frame) => {
       draw_bath(edit frame, picture, paints)
       draw_tool(edit frame, app)
@@ -26,7 +26,11 @@ pub fn show(edit app: App, support: ColorSupport) {
   })
 
   ui.canvas(height: :fixed(1), (edit frame) => draw_shelf(edit frame, app, paints))
-  ui.label("arrows move  space drop  1-6 ink  +/- size  q quit", style: muted)
+  if app.notice.is_empty() {
+    ui.label("arrows move  space drop  1-6 ink  +/- size  u undo  q quit", style: muted)
+  } else {
+    ui.label(app.notice, style: Style { bold: true })
+  }
 
   if ui.is_pressed(:char('q')) { ui.quit() }
   ui.on_event(event => {

@@ -44,3 +44,9 @@ test "resizing and back shows the same picture, even by way of a tiny window" {
   window.session.resize((80, 24))
   expect window.press("") == before
 }
+
+test "u undoes, r redoes, and each says when it can't" {
+  expect screen_after("   u") == screen_after("  ") and screen_after("  xu") == screen_after("  ")
+  expect screen_after("   uurr") == screen_after("   ")
+  expect screen_after("u").contains("nothing to undo") and screen_after("r").contains("to redo")
+}

@@ -1,0 +1,85 @@
+// The sheet in the tray, with undo and redo. The sheet is always worked out from the steps that led
+// to it, so undo only has to forget a step, and never has to reverse one.
+import ./sheet { Move, Sheet }
+
+pub type Step = make(Move) | clear
+
+fn replay(steps: [Step]) -> Sheet {
+  var sheet = Sheet {}
+  for step in steps {
+    match step {
+      :make(move) => sheet.moves.push(move)
+      :clear => sheet.moves.clear()
+    }
+  }
+
+  sheet
+}
+
+// `undone` has the steps that can be redone, with the next one last.
+pub type Tray {
+  pub readonly sheet: Sheet,
+  pub readonly steps: List<Step>,
+  pub readonly undone: List<Step>,
+}
+  claim @sheet == replay(@steps)
+
+pub fn Tray.new() -> Tray { Tray { sheet: replay([]), steps: [], undone: [] } }
+
+pub fn Tray.perform(edit self, take step: Step) {
+  claim @steps == old @steps + [step] and @undone.is_empty()
+
+  @steps.push(step)
+  @undone.clear()
+  @sheet = replay(@steps)
+}
+
+// Returns false if there's nothing to undo.
+pub fn Tray.undo(edit self) -> Bool {
+  claim result == not (old @steps).is_empty()
+  claim if result { @steps == (old @steps)[..(old @steps).size - 1] } else { self == old self }
+
+  @undone.push(@steps.pop() else return false)
+  @sheet = replay(@steps)
+  true
+}
+
+// Returns false if there's nothing to redo.
+pub fn Tray.redo(edit self) -> Bool {
+  claim result == not (old @undone).is_empty()
+
+  @steps.push(@undone.pop() else return false)
+  @sheet = replay(@steps)
+  true
+}
+
+// The rules, from the marbler's side. These functions are only here to be proved.
+
+// After any steps, as many undos bring back exactly the sheet that was there before.
+pub fn undo_brings_back_the_sheet(before: Tray, steps: [Step]) -> Bool {
+  claim result
+
+  var tray = copy before
+  for count, step in steps {
+    invariant tray.steps == before.steps + steps[..count]
+
+    tray.perform(step)
+  }
+
+  for count in 0..steps.size {
+    invariant tray.steps == before.steps + steps[..steps.size - count]
+
+    _ = tray.undo()
+  }
+
+  tray.sheet == before.sheet
+}
+
+// Redo takes back an undo, and leaves the tray just as it was.
+pub fn redo_takes_back_an_undo(before: Tray) -> Bool {
+  claim result
+
+  var tray = copy before
+  if tray.undo() { _ = tray.redo() }
+  tray == before
+}

@@ -1,0 +1,30 @@
+type Action = perform(Step) | undo | redo
+
+test "undo and redo match a model that keeps a copy of every sheet" (actions: List<Action>) {
+  var tray = Tray.new(), sheets: List<Sheet> = [Sheet {}], at = 0
+  for action in actions {
+    match action {
+      :perform(step) => {
+        tray.perform(step)
+        next = match step {
+          :make(move) => Sheet { moves: sheets[at].moves + [move] }
+          :clear => Sheet { moves: [] }
+        }
+
+        sheets.truncate(at + 1)
+        sheets.push(next)
+        at += 1
+      }
+      :undo => {
+        expect tray.undo() == (at > 0)
+        at = max(at - 1, 0)
+      }
+      :redo => {
+        expect tray.redo() == (at < sheets.size - 1)
+        at = min(at + 1, sheets.size - 1)
+      }
+    }
+
+    expect tray.sheet == sheets[at]
+  }
+}
