@@ -12,3 +12,8 @@
 5. Undo brings back exactly the sheet that was there before.
 6. A sheet that I save reopens exactly as it was.
 7. My work is never thrown away, and another sheet is never saved over, unless I say so.
+
+## Other rules
+- One undo takes back a whole pull of the needle, from where it went in. Undo, redo, a drop and
+  clearing all lift the needle.
+- A new step after an undo discards what could have been redone.

@@ -12,11 +12,18 @@ pub table Pace | steps: Int {
   leap         | 5
 }
 
+pub type Tool =
+  | dropper
+  // The needle is in the bath. `has_moved` says that the tray's last step is the pull it's making.
+  | needle(has_moved: Bool)
+
 pub type Command =
   | go(Direction, Pace)
   | pick_ink(Ink)
   | resize_tool(by: Int)
   | drop
+  | toggle_needle
+  | lift_tool
   | clear
   | undo
   | redo
@@ -25,6 +32,7 @@ pub type App {
   pub readonly tray: Tray = Tray.new(),
   pub readonly viewport: Viewport = Viewport.fit([], 80, 22),
   pub readonly cursor: Spot = Spot { x: 0, y: 0 },
+  pub readonly tool: Tool = :dropper,
   pub readonly drop_size: DropSize = 2,
   // What to tell the marbler, until the next command.
   pub notice: Text = "",
@@ -54,11 +62,16 @@ pub fn App.ink(self) -> Ink {
 
 pub fn App.obey(edit self, command: Command) {
   @notice.clear()
+
+  // Anything else that changes the sheet ends a pull.
+  if @tool is :needle(_) and command is :drop | :clear | :undo | :redo { @tool = :dropper }
   match command {
     :go(direction, pace) => for _ in 0..pace.steps { @step(direction) }
     :pick_ink(ink) => (@picked_ink, @is_ink_fresh) = (ink, true)
     :resize_tool(by) => @drop_size = DropSize.of(@drop_size + by.sign()) else @drop_size
     :drop => @let_drop_fall()
+    :toggle_needle => @tool = if @tool is :needle(_) { :dropper } else { :needle(false) }
+    :lift_tool => @tool = :dropper
     :clear => @clear()
     :undo => if not @tray.undo() { @notice = "There's nothing to undo." }
     :redo => if not @tray.redo() { @notice = "There's nothing to redo." }
@@ -70,7 +83,13 @@ pub fn App.obey(edit self, command: Command) {
 
 // Two columns are as wide as one row is tall.
 fn App.step(edit self, direction: Direction) {
-  @cursor = @viewport.step(@cursor, 2 * direction.x, direction.y) else return
+  to = @viewport.step(@cursor, 2 * direction.x, direction.y) else return
+  if @tool is :needle(has_moved) {
+    if not (has_moved and @tray.extend_pull(to)) { @tray.perform(:make(:pull([@cursor, to]))) }
+    @tool = :needle(true)
+  }
+
+  @cursor = to
 }
 
 fn App.let_drop_fall(edit self) {

@@ -49,3 +49,25 @@ test "clearing a bath that's already clear isn't a step to undo" {
   expect inks_dropped([:drop, :clear, :clear]) == []
   expect inks_dropped([:drop, :clear, :clear, :undo]) == [0]
 }
+
+test "the needle follows the cursor, around corners too, until it's lifted" {
+  app = after([
+    :toggle_needle,
+    :go(:down, :walk),
+    :go(:right, :walk),
+    :toggle_needle,
+    :go(:up, :leap),
+  ])
+  path = [Spot { x: 0, y: 0 }, Spot { x: 0, y: 456 }, Spot { x: 456, y: 456 }]
+  expect app.tray.sheet.moves == [:pull(path)]
+}
+
+test "one undo takes back one whole pull, and lifts the needle" {
+  first: List<Command> = [:drop, :toggle_needle, :go(:down, :leap), :toggle_needle]
+  app = after(first + [:toggle_needle, :go(:left, :leap), :go(:up, :leap), :undo])
+  expect app.tray.sheet == after(first).tray.sheet and app.tool is :dropper
+}
+
+test "a needle that's only dipped leaves nothing to undo" {
+  expect after([:toggle_needle, :lift_tool, :go(:up, :walk)]).tray.steps.is_empty()
+}

@@ -36,8 +36,58 @@ pub fn Spread.rewind(self, point: Point) -> Point {
   }
 }
 
+// How far the needle's pull is felt ahead of it and behind it, and to each side.
+const needle_reach = 800.0
+const needle_width = 600.0
+
+// The share of the needle's travel that the ink at its tip makes too. Since the ink slips, one long
+// pull can draw a whole row of rings into hearts.
+const needle_grip = 0.75
+
+// The needle moving a short way. The surface streams through a funnel whose neck is at the needle,
+// so it's drawn in from behind, runs fastest at the neck, and fans out ahead.
+//
+// `heading` has length 1, and `slide` is the ink's travel at the neck, in units of `needle_reach`.
+pub data Wake { neck: Point, heading: Point, slide: F64 }
+
+fn Wake.of(from: Spot, to: Spot) -> Wake {
+  require from != to
+
+  (start, end) = (Point.at(from), Point.at(to))
+  length = start.squared_distance(end).sqrt()
+  Wake {
+    neck: Point { x: (start.x + end.x) / 2.0, y: (start.y + end.y) / 2.0 },
+    heading: Point { x: (end.x - start.x) / length, y: (end.y - start.y) / length },
+    slide: needle_grip * length / needle_reach,
+  }
+}
+
+// Returns where a point was before the needle moved. Each of the three stages keeps every area.
+pub fn Wake.rewind(self, point: Point) -> Point {
+  (dx, dy) = (point.x - @neck.x, point.y - @neck.y)
+  along = (dx * @heading.x + dy * @heading.y) / needle_reach
+  across = dy * @heading.x - dx * @heading.y
+
+  // Straighten the funnel into parallel lanes, narrowing it by as much as we lengthen it.
+  stretch = (1.0 + along * along).sqrt()
+  lane = across * stretch / (1.0 + 2.0 * along * along)
+
+  // Slide each lane back. The sharp peak at the needle's own lane makes the point of a heart.
+  falloff = needle_width / (needle_width + lane.abs())
+  slid = along * stretch - @slide * falloff * falloff
+
+  // Bend the lanes into the funnel again.
+  flare = (1.0 + 4.0 * slid * slid).sqrt()
+  shrink = (2.0 / (1.0 + flare)).sqrt()
+  (old_along, old_across) = (slid * shrink * needle_reach, lane * flare * shrink)
+  Point {
+    x: @neck.x + old_along * @heading.x - old_across * @heading.y,
+    y: @neck.y + old_along * @heading.y + old_across * @heading.x,
+  }
+}
+
 // One motion of the whole surface.
-pub type Flow = | spread(Spread)
+pub type Flow = spread(Spread) | wake(Wake)
 
 // Returns the flows that these moves caused, oldest first.
 pub fn flows_of(moves: [Move]) -> List<Flow> {
@@ -45,6 +95,9 @@ pub fn flows_of(moves: [Move]) -> List<Flow> {
   for move in moves {
     match move {
       :drop(drop) => flows.push(:spread(Spread.of(drop)))
+      :pull(path) => for at in 1..path.size {
+        if path[at - 1] != path[at] { flows.push(:wake(Wake.of(path[at - 1], path[at]))) }
+      }
     }
   }
 
@@ -60,6 +113,7 @@ pub fn ink_at(flows: [Flow], point: Point) -> Ink? {
         if spread.covers(origin) { return spread.ink }
         origin = spread.rewind(origin)
       }
+      :wake(wake) => origin = wake.rewind(origin)
     }
   }
 

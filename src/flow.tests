@@ -78,3 +78,62 @@ test "ink that a drop pushes is found where the drop left it" (
   spread = Spread.of(Drop { center: Spot { x: 0, y: 0 }, radius: radius * 100, ink: 0 })
   expect not spread.covers(after) and spread.rewind(after).squared_distance(before) < 1e-6
 }
+
+// Pulls the needle straight down, in the steps that an 80-column terminal takes.
+fn pull_down(x: Int, top: Int, steps: Int) -> Move {
+  :pull(List.filled_by(steps + 1, i => Spot { x, y: top + 456 * i }))
+}
+
+// Returns the highest and lowest ink in a column.
+fn ink_span(moves: [Move], x: Int) -> (Int, Int) {
+  inked = List.filled_by(200, i => 100 * i - 10_000).filter(y => ink_after(moves, x, y) is not none)
+  (inked[0], inked[inked.size - 1])
+}
+
+test "a needle pulled through a drop makes a heart" {
+  moves = [drop_at(0, 0, 2500, 0), pull_down(0, -4500, 20)]
+  (notch, tip) = ink_span(moves, 0)
+  (lobe, side) = ink_span(moves, 1200)
+  expect notch > lobe + 1000 and tip > side + 1000
+  expect ink_span(moves, -1200) == (lobe, side)
+}
+
+test "a needle that stops short leaves the far side almost as it was" {
+  (notch, tip) = ink_span([drop_at(0, 0, 2500, 0), pull_down(0, -4000, 5)], 0)
+  expect notch > -2500 + 800 and tip < 2500 + 300
+}
+
+test "a needle loses no ink" {
+  rings = List.filled_by(6, i => drop_at(0, 0, 1250, i))
+  expect_no_ink_lost(rings + [pull_down(0, -4500, 20), pull_down(900, -2000, 8)])
+}
+
+test "a needle that doesn't move does nothing" {
+  spot = Spot { x: 5, y: 5 }
+  expect flows_of([:pull([]), :pull([spot]), :pull([spot, spot])]).is_empty()
+}
+
+// Returns by what factor a rewind changes the area of a tiny square.
+fn area_factor(point: Point, rewind: fn(Point) -> Point) -> F64 {
+  side = 1e-3
+  corner = rewind(point)
+  a = rewind(Point { ..point, x: point.x + side })
+  b = rewind(Point { ..point, y: point.y + side })
+  ((a.x - corner.x) * (b.y - corner.y) - (a.y - corner.y) * (b.x - corner.x)) / (side * side)
+}
+
+// The offsets keep the tiny square off the crease that a needle or a tooth leaves.
+fn point_near(x: Near, y: Near) -> Point {
+  Point { x: F64(x) * 150.0 + 3.1, y: F64(y) * 150.0 + 101.7 }
+}
+
+test "a needle keeps every area, and retracing its step takes the step back" (
+  to: (Near, Near),
+  x: Near,
+  y: Near,
+) {
+  (start, end) = (Spot { x: 50, y: 0 }, Spot { x: to.0 * 100, y: to.1 * 100 })
+  (wake, point) = (Wake.of(start, end), point_near(x, y))
+  expect (area_factor(point, p => wake.rewind(p)) - 1.0).abs() < 1e-3
+  expect Wake.of(end, start).rewind(wake.rewind(point)).squared_distance(point) < 1e-6
+}

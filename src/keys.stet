@@ -6,6 +6,7 @@ import ./sheet { Direction, Ink }
 pub fn command_for(event: Event) -> Command? {
   :key(key, mods) = event else return none
   if mods is not :plain | :shift { return none }
+  if key is :escape { return :lift_tool }
   if key is :char(char) { return command_for_char(char) }
   :go(try arrow_direction(key), if mods.has_shift { :leap } else { :walk })
 }
@@ -29,6 +30,7 @@ fn command_for_char(char: Char) -> Command? {
     'K' => :go(:up, :leap)
     'L' => :go(:right, :leap)
     ' ' => :drop
+    'n' => :toggle_needle
     'x' => :clear
     'u' => :undo
     'r' => :redo

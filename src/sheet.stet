@@ -25,12 +25,16 @@ pub data Spot { x: Coordinate, y: Coordinate }
 pub data Drop { center: Spot, radius: Radius, ink: Ink }
 
 // One thing that the marbler did.
-pub type Move = | drop(Drop)
+pub type Move =
+  | drop(Drop)
+  // The needle was pulled from each of these spots to the next.
+  | pull(List<Spot>)
 
 // Returns the places that a tool touched.
 pub fn Move.spots(self) -> List<Spot> {
   match self {
     :drop(drop) => [drop.center]
+    :pull(path) => path
   }
 }
 

@@ -1,6 +1,6 @@
 // The sheet in the tray, with undo and redo. The sheet is always worked out from the steps that led
 // to it, so undo only has to forget a step, and never has to reverse one.
-import ./sheet { Move, Sheet }
+import ./sheet { Move, Sheet, Spot }
 
 pub type Step = make(Move) | clear
 
@@ -32,6 +32,24 @@ pub fn Tray.perform(edit self, take step: Step) {
   @steps.push(step)
   @undone.clear()
   @sheet = replay(@steps)
+}
+
+// Carries the last step on to another spot, so that one undo takes back a whole pull. Returns false
+// if that step isn't a pull.
+pub fn Tray.extend_pull(edit self, to: Spot) -> Bool {
+  claim result == ((old @steps).last() is some(:make(:pull(_))))
+  claim @steps.size == (old @steps).size
+  claim if result {
+    @steps[..@steps.size - 1] == (old @steps)[..@steps.size - 1]
+  } else {
+    self == old self
+  }
+
+  some(:make(:pull(path))) = @steps.last() else return false
+  @steps[@steps.size - 1] = :make(:pull(path + [to]))
+  @undone.clear()
+  @sheet = replay(@steps)
+  true
 }
 
 // Returns false if there's nothing to undo.

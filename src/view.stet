@@ -2,7 +2,7 @@
 import colors { ColorSupport }
 import extra/term_ui as ui
 import extra/tui { Frame, Style }
-import ./app { App, drop_radii }
+import ./app { App, Tool, drop_radii }
 import ./flow { flows_of }
 import ./keys
 import ./paints { Paints }
@@ -27,7 +27,7 @@ pub fn show(edit app: App, support: ColorSupport) {
 
   ui.canvas(height: :fixed(1), (edit frame) => draw_shelf(edit frame, app, paints))
   if app.notice.is_empty() {
-    ui.label("arrows move  space drop  1-6 ink  +/- size  u undo  q quit", style: muted)
+    ui.label(hints(app.tool), style: muted)
   } else {
     ui.label(app.notice, style: Style { bold: true })
   }
@@ -51,7 +51,10 @@ fn draw_bath(edit frame: Frame, picture: Picture, paints: Paints) {
 
 fn draw_tool(edit frame: Frame, app: App) {
   (column, row) = app.viewport.cell_of(app.cursor)
-  frame.put(column, row, "+", tool_style)
+  match app.tool {
+    :dropper => frame.put(column, row, "+", tool_style)
+    :needle(_) => frame.put(column, row, "▼", tool_style)
+  }
 }
 
 // The inks, with brackets around the one that will fall next, and then the tool in hand.
@@ -65,7 +68,17 @@ fn draw_shelf(edit frame: Frame, app: App, paints: Paints) {
     frame.append(if is_next { "]" } else { " " }, style)
   }
 
-  frame.append(" drop {gauge(app.drop_size + 1, drop_radii.size)}", Style { bold: true })
+  tool = match app.tool {
+    :dropper => "drop {gauge(app.drop_size + 1, drop_radii.size)}"
+    :needle(_) => "needle"
+  }
+
+  frame.append(" {tool}", Style { bold: true })
 }
 
 fn gauge(level: Int, levels: Int) -> Text { "●".repeat(level) + "○".repeat(levels - level) }
+
+table hints(tool: Tool) -> Str {
+  :dropper   => "arrows move  space drop  1-6 ink  n needle  u undo  q quit"
+  :needle(_) => "arrows pull the needle  n lift it  u undo  q quit"
+}

@@ -50,3 +50,9 @@ test "u undoes, r redoes, and each says when it can't" {
   expect screen_after("   uurr") == screen_after("   ")
   expect screen_after("u").contains("nothing to undo") and screen_after("r").contains("to redo")
 }
+
+test "n dips the needle, and Esc lifts it" {
+  expect screen_after("n").contains("▼") and screen_after("n\x1b") == screen_after("")
+  expect screen_after("   KnJJn") != screen_after("   KJJ")
+  expect screen_after("   KnJJu") == screen_after("   KJJ")
+}
