@@ -1,10 +1,13 @@
 // The marbler's tools, and what each command does. This knows nothing about keys or colors.
-import ./sheet { Direction, Drop, Ink, Radius, Spot, following_ink }
+import ./sheet { Comb, Direction, Drop, Ink, Length, Spot, following_ink }
 import ./tray { Tray }
 import ./viewport { Cells, Viewport }
 
-pub const drop_radii: [Radius; 5] = [450, 800, 1250, 1800, 2500]
-type DropSize = Int where 0 <= it < 5
+pub const drop_radii: [Length; 5] = [450, 800, 1250, 1800, 2500]
+pub const comb_spacings: [Length; 5] = [1200, 1800, 2600, 3800, 6000]
+
+// A position in either of those lists.
+type ToolSize = Int where 0 <= it < 5
 
 // How many steps the cursor takes.
 pub table Pace | steps: Int {
@@ -16,6 +19,7 @@ pub type Tool =
   | dropper
   // The needle is in the bath. `has_moved` says that the tray's last step is the pull it's making.
   | needle(has_moved: Bool)
+  | comb
 
 pub type Command =
   | go(Direction, Pace)
@@ -23,6 +27,7 @@ pub type Command =
   | resize_tool(by: Int)
   | drop
   | toggle_needle
+  | toggle_comb
   | lift_tool
   | clear
   | undo
@@ -33,7 +38,8 @@ pub type App {
   pub readonly viewport: Viewport = Viewport.fit([], 80, 22),
   pub readonly cursor: Spot = Spot { x: 0, y: 0 },
   pub readonly tool: Tool = :dropper,
-  pub readonly drop_size: DropSize = 2,
+  pub readonly drop_size: ToolSize = 2,
+  pub readonly comb_size: ToolSize = 3,
   // What to tell the marbler, until the next command.
   pub notice: Text = "",
   picked_ink: Ink = 0,
@@ -60,17 +66,36 @@ pub fn App.ink(self) -> Ink {
   @picked_ink
 }
 
+// Going down or right, a tooth runs through the cursor. Coming back, the teeth run midway between
+// those tracks, which makes feathers. In the same tracks they'd only take the first pass back.
+pub fn App.comb_going(self, direction: Direction) -> Comb {
+  spacing = comb_spacings[@comb_size]
+  tooth = match direction {
+    :down => @cursor.x
+    :up => @cursor.x + spacing / 2
+    :right => @cursor.y
+    :left => @cursor.y + spacing / 2
+  }
+
+  Comb { direction, spacing, tooth: tooth.floor_mod(spacing) }
+}
+
 pub fn App.obey(edit self, command: Command) {
   @notice.clear()
 
-  // Anything else that changes the sheet ends a pull.
-  if @tool is :needle(_) and command is :drop | :clear | :undo | :redo { @tool = :dropper }
+  // These leave the needle no pull to carry on.
+  if @tool is :needle(_) and command is :clear | :undo | :redo { @tool = :dropper }
   match command {
+    :go(direction, _) if @tool is :comb => @tray.perform(:make(:comb(@comb_going(direction))))
     :go(direction, pace) => for _ in 0..pace.steps { @step(direction) }
     :pick_ink(ink) => (@picked_ink, @is_ink_fresh) = (ink, true)
-    :resize_tool(by) => @drop_size = DropSize.of(@drop_size + by.sign()) else @drop_size
+    :resize_tool(by) => {
+      edit size = if @tool is :comb { @comb_size } else { @drop_size }
+      size = ToolSize.of(size + by.sign()) else size
+    }
     :drop => @let_drop_fall()
     :toggle_needle => @tool = if @tool is :needle(_) { :dropper } else { :needle(false) }
+    :toggle_comb => @tool = if @tool is :comb { :dropper } else { :comb }
     :lift_tool => @tool = :dropper
     :clear => @clear()
     :undo => if not @tray.undo() { @notice = "There's nothing to undo." }
@@ -95,7 +120,7 @@ fn App.step(edit self, direction: Direction) {
 fn App.let_drop_fall(edit self) {
   drop = Drop { center: @cursor, radius: drop_radii[@drop_size], ink: @ink() }
   @tray.perform(:make(:drop(drop)))
-  @is_ink_fresh = false
+  (@tool, @is_ink_fresh) = (:dropper, false)
 }
 
 fn App.clear(edit self) {

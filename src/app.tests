@@ -71,3 +71,21 @@ test "one undo takes back one whole pull, and lifts the needle" {
 test "a needle that's only dipped leaves nothing to undo" {
   expect after([:toggle_needle, :lift_tool, :go(:up, :walk)]).tray.steps.is_empty()
 }
+
+test "a comb comes back between its own tracks, and leaves the cursor where it is" {
+  app = after([:go(:right, :walk), :toggle_comb, :go(:down, :walk), :go(:up, :leap)])
+  expect app.cursor == Spot { x: 456, y: 0 }
+  expect app.tray.sheet.moves == [
+    :comb(Comb { direction: :down, spacing: 3800, tooth: 456 }),
+    :comb(Comb { direction: :up, spacing: 3800, tooth: 456 + 1900 }),
+  ]
+}
+
+test "with the comb in hand, the size is the comb's" {
+  app = after([:toggle_comb, :resize_tool(-1), :resize_tool(-1)])
+  expect app.comb_going(:left).spacing == 1800 and app.drop_size == App.new().drop_size
+}
+
+test "a drop puts the needle or the comb down" {
+  expect after([each(Command.toggle_needle, Command.toggle_comb), :drop]).tool is :dropper
+}

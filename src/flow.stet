@@ -1,7 +1,7 @@
 // How the bath moves. Each drop and stroke rearranges the surface without tearing it or changing
 // any area, and each can be run backward by a formula. To find the color of a point, we rewind the
 // history, newest first, until the point turns out to have come from a drop.
-import ./sheet { Drop, Ink, Move, Spot }
+import ./sheet { Comb, Drop, Ink, Move, Spot }
 
 pub data Point { x: F64, y: F64 }
 
@@ -86,8 +86,35 @@ pub fn Wake.rewind(self, point: Point) -> Point {
   }
 }
 
+// A comb passing. Each line that's parallel to its teeth's tracks slides along itself.
+//
+// `heading` is a step of 1 along an axis, and `travel` is how far the ink at a tooth gains on the
+// ink midway between two.
+pub data Shear { heading: Point, tooth: F64, spacing: F64, travel: F64 }
+
+fn Shear.of(comb: Comb) -> Shear {
+  Shear {
+    heading: Point { x: F64(comb.direction.x), y: F64(comb.direction.y) },
+    tooth: F64(comb.tooth),
+    spacing: F64(comb.spacing),
+    travel: 900.0 + 0.5 * F64(comb.spacing),
+  }
+}
+
+// Returns where a point was before the comb passed.
+pub fn Shear.rewind(self, point: Point) -> Point {
+  across = point.x * @heading.y.abs() + point.y * @heading.x.abs()
+  teeth = (across - @tooth) / @spacing
+  nearness = (2.0 * (teeth - teeth.floor()) - 1.0).abs()  // 1 at a tooth, and 0 midway
+
+  // The cube's average is a quarter. Taking that off makes the water between the teeth flow back,
+  // as it does in a real tray, so that combing never carries the design out of sight.
+  slide = @travel * (nearness * nearness * nearness - 0.25)
+  Point { x: point.x - slide * @heading.x, y: point.y - slide * @heading.y }
+}
+
 // One motion of the whole surface.
-pub type Flow = spread(Spread) | wake(Wake)
+pub type Flow = spread(Spread) | wake(Wake) | shear(Shear)
 
 // Returns the flows that these moves caused, oldest first.
 pub fn flows_of(moves: [Move]) -> List<Flow> {
@@ -98,6 +125,7 @@ pub fn flows_of(moves: [Move]) -> List<Flow> {
       :pull(path) => for at in 1..path.size {
         if path[at - 1] != path[at] { flows.push(:wake(Wake.of(path[at - 1], path[at]))) }
       }
+      :comb(comb) => flows.push(:shear(Shear.of(comb)))
     }
   }
 
@@ -114,6 +142,7 @@ pub fn ink_at(flows: [Flow], point: Point) -> Ink? {
         origin = spread.rewind(origin)
       }
       :wake(wake) => origin = wake.rewind(origin)
+      :shear(shear) => origin = shear.rewind(origin)
     }
   }
 

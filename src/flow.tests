@@ -17,11 +17,11 @@ fn ink_after(moves: [Move], x: Int, y: Int) -> Ink? {
 fn measured_areas(moves: [Move]) -> List<F64> {
   flows = flows_of(moves)
   var areas = List.filled(sheet.ink_count, 0.0)
-  for row in -80..80 {
-    for column in -80..80 {
-      x = 100.0 * (F64(column) + (F64(row) * 0.618).floor_mod(1.0))
-      y = 100.0 * (F64(row) + (F64(column) * 0.414).floor_mod(1.0))
-      if ink_at(flows, Point { x, y }) is some(ink) { areas[ink] += 100.0 * 100.0 }
+  for row in -160..160 {
+    for column in -160..160 {
+      x = 50.0 * (F64(column) + (F64(row) * 0.618).floor_mod(1.0))
+      y = 50.0 * (F64(row) + (F64(column) * 0.414).floor_mod(1.0))
+      if ink_at(flows, Point { x, y }) is some(ink) { areas[ink] += 50.0 * 50.0 }
     }
   }
 
@@ -35,7 +35,7 @@ fn expect_no_ink_lost(moves: [Move]) {
       if move is :drop(drop) and drop.ink == ink { poured += pi * F64(drop.radius).powi(2) }
     }
 
-    expect (area - poured).abs() <= 0.03 * poured
+    expect (area - poured).abs() <= 0.02 * poured
   }
 }
 
@@ -136,4 +136,48 @@ test "a needle keeps every area, and retracing its step takes the step back" (
   (wake, point) = (Wake.of(start, end), point_near(x, y))
   expect (area_factor(point, p => wake.rewind(p)) - 1.0).abs() < 1e-3
   expect Wake.of(end, start).rewind(wake.rewind(point)).squared_distance(point) < 1e-6
+}
+
+fn combed(direction: sheet.Direction, spacing: Int, tooth: Int) -> Move {
+  :comb(Comb { direction, spacing, tooth })
+}
+
+test "a comb drags ink forward at its teeth, and lets it flow back between them" {
+  moves = [drop_at(0, 0, 2550, 0), combed(:down, 2200, 0)]
+  expect ink_span(moves, 0) == (-1000, 4000)
+  expect ink_span(moves, 1100) == (-2800, 1800) and ink_span(moves, -1100) == (-2800, 1800)
+  expect ink_span(moves, 2200) == (300, 2700)
+}
+
+test "combing loses no ink" {
+  rings = List.filled_by(6, i => drop_at(0, 0, 1250, i))
+  expect_no_ink_lost(
+    rings + [combed(:down, 3600, 0), combed(:up, 3600, 1800), combed(:left, 1400, 300)]
+  )
+}
+
+test "a comb keeps every area" (
+  direction: sheet.Direction,
+  spacing: SmallRadius,
+  x: Near,
+  y: Near,
+) {
+  shear = Shear.of(Comb { direction, spacing: spacing * 500, tooth: 250 })
+  expect (area_factor(point_near(x, y), p => shear.rewind(p)) - 1.0).abs() < 1e-3
+}
+
+test "an edge is still sharp after eighty combings" {
+  // A comb that goes back along its own tracks takes its pass back. Nothing would come back in a
+  // program that kept pixels and moved those. Crosswise passes thin the bands exponentially, so
+  // after a hundred of them no float could find its way back either.
+  var moves: List<Move> = [drop_at(0, 0, 2000, 0)]
+  for i in 0..20 {
+    moves.extend([combed(:down, 3600, 70 * i), combed(:right, 2300, 0)])
+  }
+
+  for i in reverse 0..20 {
+    moves.extend([combed(:left, 2300, 0), combed(:up, 3600, 70 * i)])
+  }
+
+  expect ink_after(moves, 1199, 1599) == 0 and ink_after(moves, 1201, 1601) is none
 }

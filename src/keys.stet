@@ -31,6 +31,7 @@ fn command_for_char(char: Char) -> Command? {
     'L' => :go(:right, :leap)
     ' ' => :drop
     'n' => :toggle_needle
+    'c' => :toggle_comb
     'x' => :clear
     'u' => :undo
     'r' => :redo

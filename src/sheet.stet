@@ -7,7 +7,7 @@ pub const max_coordinate = 10_000_000
 pub const ink_count = 6
 
 pub type Coordinate = Int where -max_coordinate <= it <= max_coordinate
-pub type Radius = Int where 1 <= it <= max_coordinate
+pub type Length = Int where 1 <= it <= max_coordinate
 
 // A position in the palette.
 pub type Ink = Int where 0 <= it < ink_count
@@ -22,19 +22,25 @@ pub table Direction | x: i8 | y: i8 {
 }
 
 pub data Spot { x: Coordinate, y: Coordinate }
-pub data Drop { center: Spot, radius: Radius, ink: Ink }
+pub data Drop { center: Spot, radius: Length, ink: Ink }
+
+// One pass of a comb that's as wide as the bath. `tooth` says where one of its teeth runs, which is
+// an x for a pass up or down, and otherwise a y.
+pub data Comb { direction: Direction, spacing: Length, tooth: Coordinate }
 
 // One thing that the marbler did.
 pub type Move =
   | drop(Drop)
   // The needle was pulled from each of these spots to the next.
   | pull(List<Spot>)
+  | comb(Comb)
 
-// Returns the places that a tool touched.
+// Returns the places that a tool touched. A comb has none, since it goes everywhere.
 pub fn Move.spots(self) -> List<Spot> {
   match self {
     :drop(drop) => [drop.center]
     :pull(path) => path
+    :comb(_) => []
   }
 }
 

@@ -2,13 +2,13 @@
 import colors { ColorSupport }
 import extra/term_ui as ui
 import extra/tui { Frame, Style }
-import ./app { App, Tool, drop_radii }
+import ./app { App, Tool, comb_spacings, drop_radii }
 import ./flow { flows_of }
 import ./keys
 import ./paints { Paints }
 import ./picture { Picture }
-import ./sheet { ink_count }
-import ./viewport { Cells }
+import ./sheet { Comb, Direction, ink_count }
+import ./viewport { Cells, Viewport }
 
 const tool_style = Style { color: :numbered(15), background: :black, bold: true }
 const muted = Style { dim: true }
@@ -54,6 +54,30 @@ fn draw_tool(edit frame: Frame, app: App) {
   match app.tool {
     :dropper => frame.put(column, row, "+", tool_style)
     :needle(_) => frame.put(column, row, "▼", tool_style)
+    :comb => for direction in Direction.all {
+      draw_comb(edit frame, app.viewport, app.comb_going(direction))
+    }
+  }
+}
+
+table tooth_glyph(direction: Direction) -> Str {
+  :up    => "↑"
+  :down  => "↓"
+  :left  => "←"
+  :right => "→"
+}
+
+// Draws a comb's teeth along the edge that it starts from.
+fn draw_comb(edit frame: Frame, viewport: Viewport, comb: Comb) {
+  for cell in viewport.tooth_cells(comb) {
+    (column, row) = match comb.direction {
+      :down => (cell, 0)
+      :up => (cell, viewport.rows - 1)
+      :right => (0, cell)
+      :left => (viewport.columns - 1, cell)
+    }
+
+    frame.put(column, row, tooth_glyph(comb.direction), tool_style)
   }
 }
 
@@ -71,6 +95,7 @@ fn draw_shelf(edit frame: Frame, app: App, paints: Paints) {
   tool = match app.tool {
     :dropper => "drop {gauge(app.drop_size + 1, drop_radii.size)}"
     :needle(_) => "needle"
+    :comb => "comb {gauge(app.comb_size + 1, comb_spacings.size)}"
   }
 
   frame.append(" {tool}", Style { bold: true })
@@ -79,6 +104,7 @@ fn draw_shelf(edit frame: Frame, app: App, paints: Paints) {
 fn gauge(level: Int, levels: Int) -> Text { "●".repeat(level) + "○".repeat(levels - level) }
 
 table hints(tool: Tool) -> Str {
-  :dropper   => "arrows move  space drop  1-6 ink  n needle  u undo  q quit"
+  :dropper   => "arrows move  space drop  1-6 ink  n needle  c comb  u undo  q quit"
   :needle(_) => "arrows pull the needle  n lift it  u undo  q quit"
+  :comb      => "arrows draw the comb across  +/- spacing  c put it down  u undo  q quit"
 }

@@ -56,3 +56,11 @@ test "n dips the needle, and Esc lifts it" {
   expect screen_after("   KnJJn") != screen_after("   KJJ")
   expect screen_after("   KnJJu") == screen_after("   KJJ")
 }
+
+test "c shows the comb's teeth on each edge, and back and forth doesn't cancel out" {
+  screen = screen_after("c")
+  expect screen.lines()[0].count("↓") == 5 and screen.lines()[21].count("↑") == 4
+  expect screen.contains("→") and screen.contains("←") and screen.contains("comb ●●●●○")
+  expect screen_after("   cjk") != screen_after("   c")
+  expect screen_after("   cjkuu") == screen_after("   c")
+}

@@ -1,7 +1,7 @@
 // Which part of the bath each cell of the terminal shows. A cell is two square pixels, one above
 // the other, and the middle cell shows the center of the bath.
 import ./flow { Point }
-import ./sheet { Coordinate, Move, Spot, max_coordinate }
+import ./sheet { Comb, Coordinate, Move, Spot, max_coordinate }
 
 // At least this much of the bath is always shown.
 pub const min_width = 18_000
@@ -63,6 +63,15 @@ pub fn Viewport.bring_in(self, spot: Spot) -> Spot {
     x: spot.x.clamp(-(@columns / 2) * @pitch, (@columns - 1) / 2 * @pitch),
     y: spot.y.clamp(-(@rows / 2) * 2 * @pitch, (@rows - 1) / 2 * 2 * @pitch),
   }
+}
+
+// Returns the columns that a comb's teeth run along, or for a sideways pass, the rows.
+pub fn Viewport.tooth_cells(self, comb: Comb) -> List<Int> {
+  (cells, size) = if comb.direction.x == 0 { (@columns, @pitch) } else { (@rows, 2 * @pitch) }
+  List.filled_by(cells, cell => cell).filter(cell => {
+    start = (cell - cells / 2) * size - size / 2
+    (comb.tooth - start).floor_mod(comb.spacing) < size
+  })
 }
 
 // Returns the center of a pixel. `line` counts half rows from the top.

@@ -44,3 +44,9 @@ test "any spot can be brought onto the screen" (spot: Spot, columns: Cells, rows
   viewport = Viewport.fit([], columns, rows)
   expect is_on_screen(viewport, viewport.bring_in(spot))
 }
+
+test "a comb's teeth are in the cells of the tracks that they leave" {
+  viewport = Viewport.fit([], 80, 22)
+  expect viewport.tooth_cells(Comb { direction: :up, spacing: 6000, tooth: 456 }) == [16, 42, 68]
+  expect viewport.tooth_cells(Comb { direction: :left, spacing: 3800, tooth: 0 }) == [3, 11, 19]
+}
