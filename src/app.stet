@@ -1,5 +1,6 @@
 // The marbler's tools, and what each command does. This knows nothing about keys or colors.
-import ./sheet { Comb, Direction, Drop, Ink, Length, Spot, following_ink }
+import random
+import ./sheet { Comb, Direction, Drop, Ink, Length, Spot, following_ink, ink_count }
 import ./tray { Tray }
 import ./viewport { Cells, Viewport }
 
@@ -8,6 +9,8 @@ pub const comb_spacings: [Length; 5] = [1200, 1800, 2600, 3800, 6000]
 
 // A position in either of those lists.
 type ToolSize = Int where 0 <= it < 5
+
+const drops_in_a_spatter = 24
 
 // How many steps the cursor takes.
 pub table Pace | steps: Int {
@@ -26,6 +29,7 @@ pub type Command =
   | pick_ink(Ink)
   | resize_tool(by: Int)
   | drop
+  | spatter
   | toggle_needle
   | toggle_comb
   | lift_tool
@@ -45,9 +49,11 @@ pub type App {
   picked_ink: Ink = 0,
   // True from picking an ink until it's dropped.
   is_ink_fresh: Bool = false,
+  rng: random.Rng,
 }
 
-pub fn App.new() -> App { App {} }
+// The seed decides where the brush's drops land.
+pub fn App.new(seed: u64) -> App { App { rng: random.new(seed) } }
 
 pub fn App.resize(edit self, columns: Cells, rows: Cells) {
   @viewport = Viewport.fit(@tray.sheet.moves, columns, rows)
@@ -94,6 +100,7 @@ pub fn App.obey(edit self, command: Command) {
       size = ToolSize.of(size + by.sign()) else size
     }
     :drop => @let_drop_fall()
+    :spatter => @spatter()
     :toggle_needle => @tool = if @tool is :needle(_) { :dropper } else { :needle(false) }
     :toggle_comb => @tool = if @tool is :comb { :dropper } else { :comb }
     :lift_tool => @tool = :dropper
@@ -121,6 +128,21 @@ fn App.let_drop_fall(edit self) {
   drop = Drop { center: @cursor, radius: drop_radii[@drop_size], ink: @ink() }
   @tray.perform(:make(:drop(drop)))
   (@tool, @is_ink_fresh) = (:dropper, false)
+}
+
+// Scatters drops of every ink over the whole screen, for the stone pattern that most ebru starts
+// as.
+fn App.spatter(edit self) {
+  largest = drop_radii[@drop_size]
+  var drops = List<Drop>()
+  for count in 0..drops_in_a_spatter {
+    (column, row) = (@rng.below(@viewport.columns), @rng.below(@viewport.rows))
+    center = @viewport.spot_in(column, row) else continue
+    drops.push(Drop { center, radius: largest - @rng.below(largest / 2), ink: count % ink_count })
+  }
+
+  @tray.perform(:make(:spatter(drops)))
+  @tool = :dropper
 }
 
 fn App.clear(edit self) {

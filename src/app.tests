@@ -1,5 +1,5 @@
 fn after(commands: [Command]) -> App {
-  var app = App.new()
+  var app = App.new(1)
   for command in commands { app.obey(command) }
   app
 }
@@ -30,11 +30,11 @@ test "the drop's size stops at the smallest and the largest" {
 test "the cursor stops at the edge, and comes back to the very same spot" {
   app = after(List.filled(9, Command.go(:up, :leap)))
   expect app.viewport.cell_of(app.cursor) == (40, 0)
-  expect after([:go(:right, :leap), :go(:left, :leap)]).cursor == App.new().cursor
+  expect after([:go(:right, :leap), :go(:left, :leap)]).cursor == App.new(1).cursor
 }
 
 test "a resize keeps the cursor on the screen" {
-  var app = App.new()
+  var app = App.new(1)
   app.resize(200, 10)
   for _ in 0..30 { app.obey(:go(:left, :leap)) }
   app.resize(40, 40)
@@ -83,9 +83,22 @@ test "a comb comes back between its own tracks, and leaves the cursor where it i
 
 test "with the comb in hand, the size is the comb's" {
   app = after([:toggle_comb, :resize_tool(-1), :resize_tool(-1)])
-  expect app.comb_going(:left).spacing == 1800 and app.drop_size == App.new().drop_size
+  expect app.comb_going(:left).spacing == 1800 and app.drop_size == App.new(1).drop_size
 }
 
 test "a drop puts the needle or the comb down" {
   expect after([each(Command.toggle_needle, Command.toggle_comb), :drop]).tool is :dropper
+}
+
+test "the brush scatters every ink without changing the zoom, and is undone as one step" (
+  seed: u64,
+) {
+  var app = App.new(seed)
+  app.obey(:spatter)
+  [:spatter(landed)] = app.tray.sheet.moves else panic("there's no spatter")
+  expect landed.size == 24 and Set.of(landed.map(drop => drop.ink)).size == 6
+  expect app.viewport == App.new(seed).viewport
+
+  app.obey(:undo)
+  expect app.tray.sheet.moves.is_empty()
 }

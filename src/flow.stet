@@ -122,6 +122,7 @@ pub fn flows_of(moves: [Move]) -> List<Flow> {
   for move in moves {
     match move {
       :drop(drop) => flows.push(:spread(Spread.of(drop)))
+      :spatter(drops) => for drop in drops { flows.push(:spread(Spread.of(drop))) }
       :pull(path) => for at in 1..path.size {
         if path[at - 1] != path[at] { flows.push(:wake(Wake.of(path[at - 1], path[at]))) }
       }

@@ -30,6 +30,7 @@ fn command_for_char(char: Char) -> Command? {
     'K' => :go(:up, :leap)
     'L' => :go(:right, :leap)
     ' ' => :drop
+    'b' => :spatter
     'n' => :toggle_needle
     'c' => :toggle_comb
     'x' => :clear

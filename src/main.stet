@@ -32,7 +32,7 @@ fn run_on_screen(edit app: App) -> ui.Ending {
 
 fn main() -> u8 {
   _ = cli.read<Options>("marble") catch e { return cli.report(e) }
-  var app = App.new()
+  var app = App.new(u64(Random.below(1 << 32)))
   ending = run_on_screen(edit app) catch e {
     return io.report(1, "marble: can't use the terminal: {e}")
   }

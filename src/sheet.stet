@@ -31,6 +31,8 @@ pub data Comb { direction: Direction, spacing: Length, tooth: Coordinate }
 // One thing that the marbler did.
 pub type Move =
   | drop(Drop)
+  // The drops from one flick of the brush, in the order that they landed.
+  | spatter(List<Drop>)
   // The needle was pulled from each of these spots to the next.
   | pull(List<Spot>)
   | comb(Comb)
@@ -39,6 +41,7 @@ pub type Move =
 pub fn Move.spots(self) -> List<Spot> {
   match self {
     :drop(drop) => [drop.center]
+    :spatter(drops) => drops.map(drop => drop.center)
     :pull(path) => path
     :comb(_) => []
   }

@@ -104,7 +104,7 @@ fn draw_shelf(edit frame: Frame, app: App, paints: Paints) {
 fn gauge(level: Int, levels: Int) -> Text { "●".repeat(level) + "○".repeat(levels - level) }
 
 table hints(tool: Tool) -> Str {
-  :dropper   => "arrows move  space drop  1-6 ink  n needle  c comb  u undo  q quit"
+  :dropper   => "arrows move  space drop  1-6 ink  b brush  n needle  c comb  u undo  q quit"
   :needle(_) => "arrows pull the needle  n lift it  u undo  q quit"
   :comb      => "arrows draw the comb across  +/- spacing  c put it down  u undo  q quit"
 }

@@ -1,7 +1,7 @@
 // A Session runs the view with no terminal. With no colors each ink has a texture, which a test
 // can read.
 
-type Window { app: App = App.new(), session: ui.Session = ui.Session.new((80, 24)) }
+type Window { app: App = App.new(1), session: ui.Session = ui.Session.new((80, 24)) }
 
 // Types the keys, and returns the screen.
 fn Window.press(edit self, keys: Str) -> Text {

@@ -56,6 +56,14 @@ pub fn Viewport.step(self, from: Spot, columns: i8, rows: i8) -> Spot? {
   if @shows(to) { to } else { none }
 }
 
+// Returns the center of a cell, or none if that's past the end of the bath.
+pub fn Viewport.spot_in(self, column: Int, row: Int) -> Spot? {
+  Spot {
+    x: try Coordinate.of((column - @columns / 2) * @pitch),
+    y: try Coordinate.of((row - @rows / 2) * 2 * @pitch),
+  }
+}
+
 // Returns this spot if it's on the screen, and otherwise one at the edge that it's beyond.
 pub fn Viewport.bring_in(self, spot: Spot) -> Spot {
   if @shows(spot) { return spot }
