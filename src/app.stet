@@ -33,6 +33,7 @@ pub type Command =
   | toggle_needle
   | toggle_comb
   | lift_tool
+  | next_palette
   | clear
   | undo
   | redo
@@ -90,7 +91,7 @@ pub fn App.obey(edit self, command: Command) {
   @notice.clear()
 
   // These leave the needle no pull to carry on.
-  if @tool is :needle(_) and command is :clear | :undo | :redo { @tool = :dropper }
+  if @tool is :needle(_) and command is :next_palette | :clear | :undo | :redo { @tool = :dropper }
   match command {
     :go(direction, _) if @tool is :comb => @tray.perform(:make(:comb(@comb_going(direction))))
     :go(direction, pace) => for _ in 0..pace.steps { @step(direction) }
@@ -104,6 +105,7 @@ pub fn App.obey(edit self, command: Command) {
     :toggle_needle => @tool = if @tool is :needle(_) { :dropper } else { :needle(false) }
     :toggle_comb => @tool = if @tool is :comb { :dropper } else { :comb }
     :lift_tool => @tool = :dropper
+    :next_palette => @tray.perform(:recolor(@tray.sheet.palette.following()))
     :clear => @clear()
     :undo => if not @tray.undo() { @notice = "There's nothing to undo." }
     :redo => if not @tray.redo() { @notice = "There's nothing to redo." }

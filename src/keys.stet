@@ -33,6 +33,7 @@ fn command_for_char(char: Char) -> Command? {
     'b' => :spatter
     'n' => :toggle_needle
     'c' => :toggle_comb
+    'p' => :next_palette
     'x' => :clear
     'u' => :undo
     'r' => :redo

@@ -47,4 +47,8 @@ pub fn Move.spots(self) -> List<Spot> {
   }
 }
 
-pub data Sheet { moves: List<Move> = [] }
+pub type Palette = istanbul | iznik | tulip | bosphorus | midnight
+
+pub fn Palette.following(self) -> Palette { Palette.all[(Int(self) + 1) % Palette.all.size] }
+
+pub data Sheet { palette: Palette = :istanbul, moves: List<Move> = [] }

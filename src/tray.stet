@@ -1,14 +1,15 @@
 // The sheet in the tray, with undo and redo. The sheet is always worked out from the steps that led
 // to it, so undo only has to forget a step, and never has to reverse one.
-import ./sheet { Move, Sheet, Spot }
+import ./sheet { Move, Palette, Sheet, Spot }
 
-pub type Step = make(Move) | clear
+pub type Step = make(Move) | recolor(Palette) | clear
 
 fn replay(steps: [Step]) -> Sheet {
   var sheet = Sheet {}
   for step in steps {
     match step {
       :make(move) => sheet.moves.push(move)
+      :recolor(palette) => sheet.palette = palette
       :clear => sheet.moves.clear()
     }
   }

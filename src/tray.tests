@@ -7,8 +7,9 @@ test "undo and redo match a model that keeps a copy of every sheet" (actions: Li
       :perform(step) => {
         tray.perform(step)
         next = match step {
-          :make(move) => Sheet { moves: sheets[at].moves + [move] }
-          :clear => Sheet { moves: [] }
+          :make(move) => Sheet { ..sheets[at], moves: sheets[at].moves + [move] }
+          :recolor(palette) => Sheet { ..sheets[at], palette }
+          :clear => Sheet { ..sheets[at], moves: [] }
         }
 
         sheets.truncate(at + 1)

@@ -14,7 +14,7 @@ const tool_style = Style { color: :numbered(15), background: :black, bold: true 
 const muted = Style { dim: true }
 
 pub fn show(edit app: App, support: ColorSupport) {
-  paints = Paints { support }
+  paints = Paints { palette: app.tray.sheet.palette, support }
   ui.with_size((columns, rows) => {
     // A tiny window may have no room for the bath at all.
     app.resize(Cells.of(columns) else return, Cells.of(rows) else return)
@@ -98,7 +98,8 @@ fn draw_shelf(edit frame: Frame, app: App, paints: Paints) {
     :comb => "comb {gauge(app.comb_size + 1, comb_spacings.size)}"
   }
 
-  frame.append(" {tool}", Style { bold: true })
+  frame.append(" {tool.pad_end(10)}", Style { bold: true })
+  frame.append("  {paints.palette.name}", muted)
 }
 
 fn gauge(level: Int, levels: Int) -> Text { "●".repeat(level) + "○".repeat(levels - level) }

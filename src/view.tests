@@ -64,3 +64,12 @@ test "c shows the comb's teeth on each edge, and back and forth doesn't cancel o
   expect screen_after("   cjk") != screen_after("   c")
   expect screen_after("   cjkuu") == screen_after("   c")
 }
+
+test "p goes round the palettes, and can be undone" {
+  expect screen_after("p").contains("iznik") and screen_after("ppppp").contains("istanbul")
+  expect screen_after(" pu") == screen_after(" ") and screen_after(" px").contains("iznik")
+}
+
+test "a change of palette lifts the needle, so that no pull is split in two" {
+  expect not screen_after("njp").contains("▼")
+}
