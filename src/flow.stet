@@ -22,13 +22,13 @@ fn Spread.of(drop: Drop) -> Spread {
   }
 }
 
-pub fn Spread.covers(self, point: Point) -> Bool {
+pub inline fn Spread.covers(self, point: Point) -> Bool {
   point.squared_distance(@center) <= @squared_radius
 }
 
 // Returns where a point that the drop doesn't cover was before it fell. The circle through that
 // point was smaller by just the drop's area.
-pub fn Spread.rewind(self, point: Point) -> Point {
+pub inline fn Spread.rewind(self, point: Point) -> Point {
   scale = (1.0 - @squared_radius / point.squared_distance(@center)).sqrt()
   Point {
     x: @center.x + (point.x - @center.x) * scale,
@@ -63,7 +63,7 @@ fn Wake.of(from: Spot, to: Spot) -> Wake {
 }
 
 // Returns where a point was before the needle moved. Each of the three stages keeps every area.
-pub fn Wake.rewind(self, point: Point) -> Point {
+pub inline fn Wake.rewind(self, point: Point) -> Point {
   (dx, dy) = (point.x - @neck.x, point.y - @neck.y)
   along = (dx * @heading.x + dy * @heading.y) / needle_reach
   across = dy * @heading.x - dx * @heading.y
@@ -102,7 +102,7 @@ fn Shear.of(comb: Comb) -> Shear {
 }
 
 // Returns where a point was before the comb passed.
-pub fn Shear.rewind(self, point: Point) -> Point {
+pub inline fn Shear.rewind(self, point: Point) -> Point {
   across = point.x * @heading.y.abs() + point.y * @heading.x.abs()
   teeth = (across - @tooth) / @spacing
   nearness = (2.0 * (teeth - teeth.floor()) - 1.0).abs()  // 1 at a tooth, and 0 midway
@@ -133,7 +133,8 @@ pub fn flows_of(moves: [Move]) -> List<Flow> {
   flows
 }
 
-// Returns the ink at a point after these flows, or none for bare water.
+// Returns the ink at a point after these flows, or none for bare water. This is the plain
+// definition, which src/picture.stet is tested against.
 pub fn ink_at(flows: [Flow], point: Point) -> Ink? {
   var origin = point
   for flow in reverse flows {

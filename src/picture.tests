@@ -1,5 +1,5 @@
 import ./flow { flows_of }
-import ./sheet { Drop, Move, Spot }
+import ./sheet { Comb, Direction, Drop, Move, Spot }
 
 fn rings() -> List<Move> {
   List.filled_by(4, i => :drop(Drop { center: Spot { x: 900 * i, y: 0 }, radius: 2000, ink: i }))
@@ -37,4 +37,35 @@ test "a wider window shows the same design, with more water at the sides" {
       expect narrow.cell(column, row) == wide.cell(column + 20, row)
     }
   }
+}
+
+fn expect_plain_inks(moves: [Move], columns: Int, rows: Int) {
+  picture = picture_of(moves, columns, rows)
+  flows = flows_of(moves)
+  expect picture.pixels.size == 2 * rows * columns
+  for at, ink in picture.pixels {
+    expect ink == flow.ink_at(flows, picture.viewport.pixel_center(at % columns, at / columns))
+  }
+}
+
+type FewCells = Int where 1 <= it <= 20
+
+test "painting gives the plain definition's inks" (
+  moves: List<Move>,
+  columns: FewCells,
+  rows: FewCells,
+) {
+  expect_plain_inks(moves, columns, rows)
+}
+
+test "painting gives the plain definition's inks on a busy sheet" {
+  var moves = List<Move>()
+  for i in 0..40 {
+    center = Spot { x: i * 3700 % 17_000 - 8500, y: i * 2900 % 9000 - 4500 }
+    moves.push(:drop(Drop { center, radius: 2500, ink: i % 6 }))
+    moves.push(:pull([center, Spot { x: center.x + 400, y: center.y - 300 }]))
+    moves.push(:comb(Comb { direction: Direction.all[i % 4], spacing: 2600, tooth: 100 * i }))
+  }
+
+  expect_plain_inks(moves, 45, 13)
 }
