@@ -116,6 +116,15 @@ pub inline fn Shear.rewind(self, point: Point) -> Point {
 // One motion of the whole surface.
 pub type Flow = spread(Spread) | wake(Wake) | shear(Shear)
 
+// Returns this flow as it is when only a share of it has happened. A share of 1 changes nothing.
+pub fn Flow.partway(self, share: F64) -> Flow {
+  match self {
+    :spread(spread) => :spread(Spread { ..spread, squared_radius: spread.squared_radius * share })
+    :wake(wake) => :wake(Wake { ..wake, slide: wake.slide * share })
+    :shear(shear) => :shear(Shear { ..shear, travel: shear.travel * share })
+  }
+}
+
 // Returns the flows that these moves caused, oldest first.
 pub fn flows_of(moves: [Move]) -> List<Flow> {
   var flows = List<Flow>()

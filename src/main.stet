@@ -7,6 +7,7 @@ import screen_io { ScreenIo }
 import terminal
 import extra/term_ui as ui
 import ./app { App }
+import ./easel { Easel }
 import ./view
 
 // A paper marbling tray. Drop inks, and pull a needle or a comb through them.
@@ -15,13 +16,15 @@ data Options is cli.Cli {}
 // How long the program has to finish after a signal such as SIGTERM.
 const time_to_stop = 5s
 
+type State { app: App, easel: Easel }
+
 // Takes over the terminal, runs the view until it ends, and then puts the terminal back.
-fn run_on_screen(edit app: App) -> ui.Ending {
+fn run_on_screen(edit state: State) -> ui.Ending {
   support = terminal.palette(:output)
   options = ui.Options { uses_mouse: false, uses_alt: false }
   (ending, received) = terminal.full_screen(time_to_stop, screen => with ScreenIo = screen.io() {
-    ui.run(edit app, options, (edit draft, edit provider) => with ui.View = edit provider {
-      view.show(edit draft, support)
+    ui.run(edit state, options, (edit draft, edit provider) => with ui.View = edit provider {
+      view.show(edit draft.app, edit draft.easel, support)
     })
   })
 
@@ -32,8 +35,8 @@ fn run_on_screen(edit app: App) -> ui.Ending {
 
 fn main() -> u8 {
   _ = cli.read<Options>("marble") catch e { return cli.report(e) }
-  var app = App.new(u64(Random.below(1 << 32)))
-  ending = run_on_screen(edit app) catch e {
+  var state = State { app: App.new(u64(Random.below(1 << 32))), easel: Easel.new() }
+  ending = run_on_screen(edit state) catch e {
     return io.report(1, "marble: can't use the terminal: {e}")
   }
 

@@ -3,25 +3,25 @@ import colors { ColorSupport }
 import extra/term_ui as ui
 import extra/tui { Frame, Style }
 import ./app { App, Tool, comb_spacings, drop_radii }
-import ./flow { flows_of }
+import ./easel { Easel, frame_time }
 import ./keys
 import ./paints { Paints }
 import ./picture { Picture }
-import ./sheet { Comb, Direction, ink_count }
+import ./sheet { Comb, Direction, Move, ink_count }
 import ./viewport { Cells, Viewport }
 
 const tool_style = Style { color: :numbered(15), background: :black, bold: true }
 const muted = Style { dim: true }
 
-pub fn show(edit app: App, support: ColorSupport) {
+pub fn show(edit app: App, edit easel: Easel, support: ColorSupport) {
   paints = Paints { palette: app.tray.sheet.palette, support }
   ui.with_size((columns, rows) => {
     // A tiny window may have no room for the bath at all.
     app.resize(Cells.of(columns) else return, Cells.of(rows) else return)
-    picture = Picture.paint(flows_of(app.tray.sheet.moves), app.viewport)
+    keep_painted(edit easel, app.tray.sheet.moves, app.viewport)
     ui.canvas((edit frame) => {
-      draw_bath(edit frame, picture, paints)
-      draw_tool(edit frame, app)
+      if easel.picture is some(picture) { draw_bath(edit frame, picture, paints) }
+      draw_tool(edit frame, app, easel)
     })
   })
 
@@ -39,6 +39,15 @@ pub fn show(edit app: App, support: ColorSupport) {
   })
 }
 
+// Painting follows a timer and not the keys, so that a held key can't queue up work on a sheet with
+// a long history. Only a new size is painted at once.
+fn keep_painted(edit easel: Easel, moves: [Move], viewport: Viewport) {
+  if easel.picture?.viewport != viewport { easel.repaint(moves, viewport, ui.elapsed()) }
+  if not easel.is_finished(moves, viewport) and ui.every("frame", frame_time) {
+    easel.repaint(moves, viewport, ui.elapsed())
+  }
+}
+
 fn draw_bath(edit frame: Frame, picture: Picture, paints: Paints) {
   for row in 0..picture.viewport.rows {
     for column in 0..picture.viewport.columns {
@@ -49,13 +58,17 @@ fn draw_bath(edit frame: Frame, picture: Picture, paints: Paints) {
   }
 }
 
-fn draw_tool(edit frame: Frame, app: App) {
+fn draw_tool(edit frame: Frame, app: App, easel: Easel) {
   (column, row) = app.viewport.cell_of(app.cursor)
   match app.tool {
     :dropper => frame.put(column, row, "+", tool_style)
     :needle(_) => frame.put(column, row, "▼", tool_style)
-    :comb => for direction in Direction.all {
-      draw_comb(edit frame, app.viewport, app.comb_going(direction))
+    :comb => if easel.passing_comb() is some((comb, progress)) {
+      draw_comb(edit frame, app.viewport, comb, progress)
+    } else {
+      for direction in Direction.all {
+        draw_comb(edit frame, app.viewport, app.comb_going(direction), 0.0)
+      }
     }
   }
 }
@@ -67,14 +80,16 @@ table tooth_glyph(direction: Direction) -> Str {
   :right => "→"
 }
 
-// Draws a comb's teeth along the edge that it starts from.
-fn draw_comb(edit frame: Frame, viewport: Viewport, comb: Comb) {
+// Draws a comb's teeth when it has gone this share of the way across.
+fn draw_comb(edit frame: Frame, viewport: Viewport, comb: Comb, progress: F64) {
+  columns_gone = (progress * F64(viewport.columns)).to_int_clamped()
+  rows_gone = (progress * F64(viewport.rows)).to_int_clamped()
   for cell in viewport.tooth_cells(comb) {
     (column, row) = match comb.direction {
-      :down => (cell, 0)
-      :up => (cell, viewport.rows - 1)
-      :right => (0, cell)
-      :left => (viewport.columns - 1, cell)
+      :down => (cell, rows_gone)
+      :up => (cell, viewport.rows - 1 - rows_gone)
+      :right => (columns_gone, cell)
+      :left => (viewport.columns - 1 - columns_gone, cell)
     }
 
     frame.put(column, row, tooth_glyph(comb.direction), tool_style)

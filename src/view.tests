@@ -1,14 +1,27 @@
 // A Session runs the view with no terminal. With no colors each ink has a texture, which a test
 // can read.
 
-type Window { app: App = App.new(1), session: ui.Session = ui.Session.new((80, 24)) }
+type Window {
+  app: App = App.new(1),
+  easel: Easel = Easel.new(),
+  session: ui.Session = ui.Session.new((80, 24)),
+}
 
-// Types the keys, and returns the screen.
+fn Window.screen_in(edit self, delay: Duration) -> Text {
+  @session.advance(delay)
+  frame = @session.render((edit provider) => with ui.View = edit provider {
+    show(edit @app, edit @easel, :no_color)
+  })
+
+  frame.text()
+}
+
+// Types the keys, and returns the screen once the bath is still.
 fn Window.press(edit self, keys: Str) -> Text {
   @session.send_keys(keys)
-  frame =
-    @session.render((edit provider) => with ui.View = edit provider { show(edit @app, :no_color) })
-  frame.text()
+  var screen = @screen_in(0s)
+  while @session.next_timeout() is not none { screen = @screen_in(1s) }
+  screen
 }
 
 fn screen_after(keys: Str) -> Text {
@@ -72,4 +85,21 @@ test "p goes round the palettes, and can be undone" {
 
 test "a change of palette lifts the needle, so that no pull is split in two" {
   expect not screen_after("njp").contains("▼")
+}
+
+test "a drop is seen to spread" {
+  var window = Window {}
+  window.session.send_keys(" ")
+  widths = [0s, 20ms, 100ms, 400ms].map(delay => middle_row(window.screen_in(delay)).char_count())
+  expect widths == [1, 3, 7, 11]
+}
+
+test "the comb is seen to cross the bath" {
+  var window = Window {}
+  window.session.send_keys("cj")
+  rows = [0s, 20ms, 100ms, 200ms].map(delay => {
+    window.screen_in(delay).lines().find_where(line => line.contains("↓"))
+  })
+
+  expect rows == [0, 1, 10, 20]
 }
