@@ -1,5 +1,6 @@
 // A sheet is the history of what was done to the bath. It holds no pixels, and only whole numbers,
 // so that it means the same thing in any terminal.
+import json { Json }
 
 // The bath is measured from its center, with y growing downward. An ordinary terminal shows about
 // 18,000 by 10,000 of it, and `max_coordinate` is far past the edge of any real one.
@@ -51,4 +52,8 @@ pub type Palette = istanbul | iznik | tulip | bosphorus | midnight
 
 pub fn Palette.following(self) -> Palette { Palette.all[(Int(self) + 1) % Palette.all.size] }
 
-pub data Sheet { palette: Palette = :istanbul, moves: List<Move> = [] }
+pub data Sheet { palette: Palette, moves: List<Move> }
+
+pub Sheet is Json { is_saved = true }
+
+pub fn Sheet.blank() -> Sheet { Sheet { palette: :istanbul, moves: [] } }

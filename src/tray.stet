@@ -5,7 +5,7 @@ import ./sheet { Move, Palette, Sheet, Spot }
 pub type Step = make(Move) | recolor(Palette) | clear
 
 fn replay(steps: [Step]) -> Sheet {
-  var sheet = Sheet {}
+  var sheet = Sheet.blank()
   for step in steps {
     match step {
       :make(move) => sheet.moves.push(move)

@@ -1,7 +1,7 @@
 type Action = perform(Step) | undo | redo
 
 test "undo and redo match a model that keeps a copy of every sheet" (actions: List<Action>) {
-  var tray = Tray.new(), sheets: List<Sheet> = [Sheet {}], at = 0
+  var tray = Tray.new(), sheets: List<Sheet> = [Sheet.blank()], at = 0
   for action in actions {
     match action {
       :perform(step) => {

@@ -1,0 +1,35 @@
+// Sheets on disk. A file holds a sheet's whole history as JSON, so it can be worked on further.
+import io
+import json
+import ./sheet { Sheet }
+
+pub const extension = ".marble"
+
+// The file holds something that the marbler hasn't agreed to lose.
+pub data Occupied {}
+
+fn encode(sheet: Sheet) -> List<u8> {
+  claim json.decode_saved<Sheet>(result) == sheet
+
+  json.encode(sheet).into_bytes()
+}
+
+pub fn load(path: Path) -> Sheet { json.decode_saved<Sheet>(io.read(path)) }
+
+// Saves a sheet if the name is free, or if the file still holds `earlier`.
+pub fn save(path: Path, sheet: Sheet, earlier: Sheet?) {
+  io.update(path, contents => {
+    if contents is some(bytes) {
+      held = json.decode_saved<Sheet>(bytes) catch _ { fail Occupied {} }
+      if earlier != held { fail Occupied {} }
+    }
+
+    encode(sheet)
+  })
+}
+
+// Saves a sheet over whatever is there.
+pub fn save_over(path: Path, sheet: Sheet) { io.save(path, encode(sheet)) }
+
+// Returns the names of the sheets in the working folder.
+pub fn names() -> List<Text> { io.list_names(".").filter(name => name.ends_with(extension)) }
