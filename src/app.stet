@@ -1,6 +1,6 @@
 // The marbler's tools, and what each command does. This knows nothing about keys or colors.
 import random
-import ./sheet { Comb, Direction, Drop, Ink, Length, Spot, following_ink, ink_count }
+import ./sheet { Comb, Direction, Drop, Ink, Length, Sheet, Spot, following_ink, ink_count }
 import ./tray { Tray }
 import ./viewport { Cells, Viewport }
 
@@ -55,6 +55,12 @@ pub type App {
 
 // The seed decides where the brush's drops land.
 pub fn App.new(seed: u64) -> App { App { rng: random.new(seed) } }
+
+// Puts a saved sheet in the tray, in place of what was there.
+pub fn App.lay_out(edit self, sheet: Sheet) {
+  (@tray, @tool) = (Tray.holding(sheet), :dropper)
+  @resize(@viewport.columns, @viewport.rows)
+}
 
 pub fn App.resize(edit self, columns: Cells, rows: Cells) {
   @viewport = Viewport.fit(@tray.sheet.moves, columns, rows)

@@ -7,16 +7,21 @@ import screen_io { ScreenIo }
 import terminal
 import extra/term_ui as ui
 import ./app { App }
+import ./desk { Desk }
 import ./easel { Easel }
 import ./view
 
 // A paper marbling tray. Drop inks, and pull a needle or a comb through them.
-data Options is cli.Cli {}
+data Options {
+  file: cli.File?,  // a sheet to open, or to save a new one as
+}
+
+Options is cli.Cli { file as "FILE" }
 
 // How long the program has to finish after a signal such as SIGTERM.
 const time_to_stop = 5s
 
-type State { app: App, easel: Easel }
+type State { desk: Desk, easel: Easel }
 
 // Takes over the terminal, runs the view until it ends, and then puts the terminal back.
 fn run_on_screen(edit state: State) -> ui.Ending {
@@ -24,7 +29,7 @@ fn run_on_screen(edit state: State) -> ui.Ending {
   options = ui.Options { uses_mouse: false, uses_alt: false }
   (ending, received) = terminal.full_screen(time_to_stop, screen => with ScreenIo = screen.io() {
     ui.run(edit state, options, (edit draft, edit provider) => with ui.View = edit provider {
-      view.show(edit draft.app, edit draft.easel, support)
+      view.show(edit draft.desk, edit draft.easel, support)
     })
   })
 
@@ -34,8 +39,14 @@ fn run_on_screen(edit state: State) -> ui.Ending {
 }
 
 fn main() -> u8 {
-  _ = cli.read<Options>("marble") catch e { return cli.report(e) }
-  var state = State { app: App.new(u64(Random.below(1 << 32))), easel: Easel.new() }
+  options = cli.read<Options>("marble") catch e { return cli.report(e) }
+  var state = State { desk: Desk.new(App.new(u64(Random.below(1 << 32)))), easel: Easel.new() }
+  if options.file is some(file) {
+    state.desk.start_on(file.path()) catch e {
+      return io.report(1, "marble: can't open {file}: {e}")
+    }
+  }
+
   ending = run_on_screen(edit state) catch e {
     return io.report(1, "marble: can't use the terminal: {e}")
   }

@@ -1,9 +1,11 @@
 // These tests run the real main on a fake terminal. Time is simulated, so waiting takes no time.
 import sockets { FakeSignals }
-import system { FakeEnv, FakeLog, FakeStdin, FakeStdout }
+import system { FakeDisk, FakeEnv, FakeLog, FakeStdin, FakeStdout }
 import unix { FakeTerminal }
+import ./sheet_file
 
 with Env = FakeEnv.new(),
+  Fs, Disk, FileInfo, FileControl = FakeDisk.new(),
   Log = FakeLog.new(),
   Signals = FakeSignals.new(),
   Stdin = FakeStdin { input: [], stays_open: true },
@@ -35,4 +37,21 @@ test "the terminal is put back after SIGTERM" {
 test "it says so if there's no terminal" {
   Terminal.attached = false
   expect main() == 1 and Log.lines.any(line => line.contains("can't use the terminal"))
+}
+
+test "the file on the command line is made by the first save, and opened the next time" {
+  run_as_written()
+  Env.arguments = ["rings.marble"]
+  for drops in 1..=2 {
+    Stdin.after(1s, " sq")
+    expect main() == 0 and sheet_file.load("rings.marble").moves.size == drops
+  }
+}
+
+test "a file that isn't a sheet is left alone" {
+  Env.arguments = ["list.txt"]
+  Fs.files["list.txt"] = copy "milk".bytes
+  Stdin.after(1s, "q")
+  expect main() == 1 and Fs.files["list.txt"] == "milk"
+  expect Log.lines.any(line => line.contains("can't open"))
 }

@@ -4,9 +4,29 @@ import ./sheet { Move, Palette, Sheet, Spot }
 
 pub type Step = make(Move) | recolor(Palette) | clear
 
+spec fn moves_after(steps: [Step]) -> [Move] {
+  last = steps.last() else return []
+  earlier = moves_after(steps[..steps.size - 1])
+  match last {
+    :make(move) => earlier + [move]
+    :recolor(_) => earlier
+    :clear => []
+  }
+}
+
+spec fn palette_after(steps: [Step]) -> Palette {
+  last = steps.last() else return :istanbul
+  if last is :recolor(palette) { palette } else { palette_after(steps[..steps.size - 1]) }
+}
+
 fn replay(steps: [Step]) -> Sheet {
+  claim result.moves == moves_after(steps) and result.palette == palette_after(steps)
+
   var sheet = Sheet.blank()
-  for step in steps {
+  for at, step in steps {
+    invariant sheet.moves == moves_after(steps[..at])
+      and sheet.palette == palette_after(steps[..at])
+
     match step {
       :make(move) => sheet.moves.push(move)
       :recolor(palette) => sheet.palette = palette
@@ -27,8 +47,25 @@ pub type Tray {
 
 pub fn Tray.new() -> Tray { Tray { sheet: replay([]), steps: [], undone: [] } }
 
+// Returns a tray that holds this sheet, whose moves can be undone one by one.
+pub fn Tray.holding(sheet: Sheet) -> Tray {
+  claim result.sheet == sheet
+
+  var steps: List<Step> = [:recolor(sheet.palette)]
+  for at, move in sheet.moves {
+    invariant moves_after(steps) == sheet.moves[..at] and palette_after(steps) == sheet.palette
+
+    steps.push(:make(move))
+  }
+
+  Tray { sheet: replay(steps), steps, undone: [] }
+}
+
+pub fn Tray.clearings(self) -> Int { @steps.count(step => step is :clear) }
+
 pub fn Tray.perform(edit self, take step: Step) {
   claim @steps == old @steps + [step] and @undone.is_empty()
+  claim if step is :make(move) { @sheet.moves == old @sheet.moves + [move] }
 
   @steps.push(step)
   @undone.clear()

@@ -3,6 +3,8 @@ import colors { ColorSupport }
 import extra/term_ui as ui
 import extra/tui { Frame, Style }
 import ./app { App, Tool, comb_spacings, drop_radii }
+import ./desk { Desk }
+import ./dialogs
 import ./easel { Easel, frame_time }
 import ./keys
 import ./paints { Paints }
@@ -13,8 +15,34 @@ import ./viewport { Cells, Viewport }
 const tool_style = Style { color: :numbered(15), background: :black, bold: true }
 const muted = Style { dim: true }
 
-pub fn show(edit app: App, edit easel: Easel, support: ColorSupport) {
-  paints = Paints { palette: app.tray.sheet.palette, support }
+pub fn show(edit desk: Desk, edit easel: Easel, support: ColorSupport) {
+  paints = Paints { palette: desk.app.tray.sheet.palette, support }
+  show_bath(edit desk.app, edit easel, paints)
+  ui.canvas(height: :fixed(1), (edit frame) => {
+    draw_shelf(edit frame, desk.app, paints)
+    if desk.path()?.name() is some(name) { frame.append("  {name}", Style {}) }
+    if desk.has_unsaved_work() { frame.append("  unsaved", muted) }
+  })
+
+  if desk.app.notice.is_empty() {
+    ui.label(hints(desk.app.tool), style: muted)
+  } else {
+    ui.label(desk.app.notice, style: Style { bold: true })
+  }
+
+  if ui.is_pressed(:char('s')) { desk.save() }
+  if ui.is_pressed(:char('S')) { desk.ask_for_name() }
+  if ui.is_pressed(:char('o')) { desk.offer_sheets() }
+  if ui.is_pressed(:char('q')) { ui.quit() }
+  ui.on_event(event => {
+    desk.app.obey(keys.command_for(event) else return false)
+    true
+  })
+
+  dialogs.show(edit desk)
+}
+
+fn show_bath(edit app: App, edit easel: Easel, paints: Paints) {
   ui.with_size((columns, rows) => {
     // A tiny window may have no room for the bath at all.
     app.resize(Cells.of(columns) else return, Cells.of(rows) else return)
@@ -23,19 +51,6 @@ pub fn show(edit app: App, edit easel: Easel, support: ColorSupport) {
       if easel.picture is some(picture) { draw_bath(edit frame, picture, paints) }
       draw_tool(edit frame, app, easel)
     })
-  })
-
-  ui.canvas(height: :fixed(1), (edit frame) => draw_shelf(edit frame, app, paints))
-  if app.notice.is_empty() {
-    ui.label(hints(app.tool), style: muted)
-  } else {
-    ui.label(app.notice, style: Style { bold: true })
-  }
-
-  if ui.is_pressed(:char('q')) { ui.quit() }
-  ui.on_event(event => {
-    app.obey(keys.command_for(event) else return false)
-    true
   })
 }
 

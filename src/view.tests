@@ -1,8 +1,12 @@
 // A Session runs the view with no terminal. With no colors each ink has a texture, which a test
 // can read.
+import system { FakeDisk }
+import ./sheet_file
+
+with Fs, Disk, FileInfo, FileControl = FakeDisk.new()
 
 type Window {
-  app: App = App.new(1),
+  desk: Desk = Desk.new(App.new(1)),
   easel: Easel = Easel.new(),
   session: ui.Session = ui.Session.new((80, 24)),
 }
@@ -10,7 +14,7 @@ type Window {
 fn Window.screen_in(edit self, delay: Duration) -> Text {
   @session.advance(delay)
   frame = @session.render((edit provider) => with ui.View = edit provider {
-    show(edit @app, edit @easel, :no_color)
+    show(edit @desk, edit @easel, :no_color)
   })
 
   frame.text()
@@ -102,4 +106,54 @@ test "the comb is seen to cross the bath" {
   })
 
   expect rows == [0, 1, 10, 20]
+}
+
+test "a sheet is saved by name, reopened in another window and worked on" {
+  var first = Window {}, second = Window {}
+  expect first.press("p   KnJJncj").contains("unsaved")
+  expect first.press("sheart\r").contains("Saved ./heart.marble")
+  _ = first.press("Sa copy\r")
+
+  expect second.press("o").contains("a copy")
+  opened = second.press("\x1b[B\r")
+  expect opened.contains("iznik  heart.marble") and not opened.contains("unsaved")
+  expect second.desk.app.tray.sheet == first.desk.app.tray.sheet
+
+  expect second.press("uubs").contains("Saved ./heart.marble")
+  expect sheet_file.load("heart.marble").moves.size == 4
+}
+
+test "another sheet is replaced only after a yes" {
+  _ = screen_after(" sa\r")
+  var window = Window {}
+  expect window.press("  sa.marble\r").contains("Replace the file?")
+  expect window.press("\r \x1b").contains("unsaved") and sheet_file.load("a.marble").moves.size == 1
+  expect window.press("sa\rn").contains("Save the sheet as")
+  expect window.press("a\ry").contains("Saved") and sheet_file.load("a.marble").moves.size == 2
+}
+
+test "a file that another window has saved since is replaced only after a yes" {
+  var window = Window {}
+  _ = window.press(" sa\r")
+  _ = screen_after("o\rbs")
+  expect window.press(" s").contains("Replace the file?")
+}
+
+test "a new sheet in a cleared bath isn't saved over the last one" {
+  expect screen_after(" sa\rxbs").contains("Save the sheet as")
+  expect screen_after(" sb\rxubs").contains("Saved ./b.marble")
+}
+
+test "a name that won't do is refused, and so is a file that isn't a sheet" {
+  expect screen_after("o").contains("no saved sheets")
+  expect screen_after(" s{each("", " ", "../a")}\r").contains("Type a name") and Fs.files.is_empty()
+
+  Fs.files["list.marble"] = copy "milk".bytes
+  expect screen_after("o\r").contains("list.marble isn't a marbled sheet")
+}
+
+test "a save that fails says why, and the sheet stays unsaved" {
+  Fs.free_bytes = 0
+  screen = screen_after(" sa\r")
+  expect screen.contains("Not saved") and screen.contains("unsaved")
 }

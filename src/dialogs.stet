@@ -1,0 +1,47 @@
+// The boxes that open over the bath. Esc closes each of them, and changes nothing.
+import extra/term_ui as ui
+import ./desk { Desk }
+import ./sheet_file
+
+pub fn show(edit desk: Desk) {
+  match copy desk.dialog else return {
+    :name(typed) => ask_for_name(edit desk, typed)
+    :replace(path) => confirm_replacing(edit desk, path)
+    :choose(names, selected) => choose_sheet(edit desk, names, selected)
+  }
+}
+
+fn footer(edit desk: Desk) {
+  if ui.is_pressed(:escape, help: "go back") { desk.dialog = none }
+  ui.key_help()
+}
+
+fn ask_for_name(edit desk: Desk, take typed: Text) {
+  ui.dialog("name", "Save the sheet as", gap: 1, () => {
+    is_entered = ui.text_input("name", edit typed, placeholder: "a name, and then Enter")
+    desk.dialog = :name(typed)
+    if is_entered { desk.save_as(typed) }
+    footer(edit desk)
+  })
+}
+
+fn confirm_replacing(edit desk: Desk, path: Path) {
+  ui.dialog("replace", "Replace the file?", gap: 1, () => {
+    ui.text("{path.display()} holds something else, which would be lost.")
+    if ui.is_pressed(:char('y'), help: "replace it") { desk.save_over(path) }
+    if ui.is_pressed(:char('n'), help: "use another name") { desk.ask_for_name() }
+    footer(edit desk)
+  })
+}
+
+fn choose_sheet(edit desk: Desk, names: [Text], selected: Size) {
+  ui.dialog("choose", "Open a sheet", gap: 1, () => {
+    chosen = ui.list("sheets", names.size, selected, height: :at_most(min(names.size, 12)), at => {
+      ui.label(names[at].trim_suffix(sheet_file.extension))
+    })
+
+    desk.dialog = :choose(names, chosen)
+    if ui.is_pressed(:enter, help: "open") { desk.open(names[chosen]) }
+    footer(edit desk)
+  })
+}
