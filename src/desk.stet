@@ -9,9 +9,19 @@ import ./sheet_file { Occupied }
 // yet to be made, and `clearings` is how often the bath had been cleared.
 data Home { path: Path, held: Sheet?, clearings: Int }
 
-pub type Dialog = name(Text) | replace(Path) | choose(names: List<Text>, selected: Size)
+pub type Dialog = name(Text) | replace(Path) | choose(names: List<Text>, selected: Size) | unsaved
 
-pub type Desk { pub app: App, pub dialog: Dialog? = none, home: Home? = none }
+// The ways to leave the sheet that's in the tray.
+pub type Departure = quit | open(name: Text)
+
+pub type Desk {
+  pub app: App,
+  pub dialog: Dialog? = none,
+  pub readonly has_quit: Bool = false,
+  home: Home? = none,
+  // This waits until the sheet has been saved or given up.
+  departure: Departure? = none,
+}
 
 pub fn Desk.new(take app: App) -> Desk { Desk { app } }
 
@@ -75,13 +85,13 @@ pub fn Desk.save_over(edit self, path: Path) {
 
 fn Desk.report_unsaved(edit self, problem: io.Error) {
   @app.notice = "Not saved: {problem.unquoted()}"
-  @dialog = none
+  @go_back()
 }
 
 fn Desk.note_saved(edit self, path: Path) {
   @home = Home { path, held: @app.tray.sheet, clearings: @app.tray.clearings() }
   @app.notice = "Saved {path.display()}"
-  @dialog = none
+  @depart()
 }
 
 pub fn Desk.offer_sheets(edit self) {
@@ -97,8 +107,26 @@ pub fn Desk.offer_sheets(edit self) {
   }
 }
 
-pub fn Desk.open(edit self, name: Str) {
+// Closes the dialog, and stays with this sheet.
+pub fn Desk.go_back(edit self) { (@dialog, @departure) = (none, none) }
+
+// Leaves this sheet, but asks first if that would lose any work.
+pub fn Desk.leave(edit self, take departure: Departure) {
+  @departure = departure
+  if @has_unsaved_work() { @dialog = :unsaved } else { @depart() }
+}
+
+// Goes ahead with the departure that was waiting, if there is one, whether or not the sheet is
+// saved.
+pub fn Desk.depart(edit self) {
   @dialog = none
+  match @departure.take() else return {
+    :quit => @has_quit = true
+    :open(name) => @open(name)
+  }
+}
+
+fn Desk.open(edit self, name: Str) {
   @load("./{name}") catch e {
     @app.notice = match e {
       io.Error(problem) => "Can't open {problem.unquoted()}"

@@ -8,11 +8,12 @@ pub fn show(edit desk: Desk) {
     :name(typed) => ask_for_name(edit desk, typed)
     :replace(path) => confirm_replacing(edit desk, path)
     :choose(names, selected) => choose_sheet(edit desk, names, selected)
+    :unsaved => offer_to_save(edit desk)
   }
 }
 
 fn footer(edit desk: Desk) {
-  if ui.is_pressed(:escape, help: "go back") { desk.dialog = none }
+  if ui.is_pressed(:escape, help: "go back") { desk.go_back() }
   ui.key_help()
 }
 
@@ -41,7 +42,15 @@ fn choose_sheet(edit desk: Desk, names: [Text], selected: Size) {
     })
 
     desk.dialog = :choose(names, chosen)
-    if ui.is_pressed(:enter, help: "open") { desk.open(names[chosen]) }
+    if ui.is_pressed(:enter, help: "open") { desk.leave(:open(names[chosen])) }
+    footer(edit desk)
+  })
+}
+
+fn offer_to_save(edit desk: Desk) {
+  ui.dialog("unsaved", "This sheet isn't saved", () => {
+    if ui.is_pressed(:char('s'), help: "save it") { desk.save() }
+    if ui.is_pressed(:char('d'), help: "discard it") { desk.depart() }
     footer(edit desk)
   })
 }

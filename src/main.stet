@@ -3,12 +3,15 @@
 // Turns the terminal into a paper marbling tray.
 import cli
 import io
+import json
 import screen_io { ScreenIo }
 import terminal
 import extra/term_ui as ui
 import ./app { App }
 import ./desk { Desk }
 import ./easel { Easel }
+import ./sheet { Sheet }
+import ./sheet_file
 import ./view
 
 // A paper marbling tray. Drop inks, and pull a needle or a comb through them.
@@ -23,8 +26,9 @@ const time_to_stop = 5s
 
 type State { desk: Desk, easel: Easel }
 
-// Takes over the terminal, runs the view until it ends, and then puts the terminal back.
-fn run_on_screen(edit state: State) -> ui.Ending {
+// Takes over the terminal, runs the view until it ends, and then puts the terminal back. Returns
+// the exit code.
+fn run_on_screen(edit state: State) -> u8 {
   support = terminal.palette(:output)
   options = ui.Options { uses_mouse: false, uses_alt: false }
   (ending, received) = terminal.full_screen(time_to_stop, screen => with ScreenIo = screen.io() {
@@ -35,7 +39,20 @@ fn run_on_screen(edit state: State) -> ui.Ending {
 
   // If a signal stopped the program, it exits by that signal once main has returned.
   if received is some(signal) { Signals.exit_with_signal(signal) }
-  ending
+  match ending {
+    :quit => 0
+    :interrupted => 130  // as a shell reports Ctrl-C
+  }
+}
+
+// Keeps a sheet that there was no chance to ask about.
+fn rescue(sheet: Sheet) {
+  name = sheet_file.rescue(sheet) catch e {
+    Console.print(json.encode(sheet))
+    return Log.line("marble: can't save the sheet, so it's printed above: {e}")
+  }
+
+  Log.line("marble: the unsaved sheet was kept as {name}")
 }
 
 fn main() -> u8 {
@@ -47,13 +64,7 @@ fn main() -> u8 {
     }
   }
 
-  ending = run_on_screen(edit state) catch e {
-    return io.report(1, "marble: can't use the terminal: {e}")
-  }
-
-  // Save the user's work however it ended, but act on what they chose only after a quit.
-  match ending {
-    :quit => 0
-    :interrupted => 130  // as a shell reports Ctrl-C
-  }
+  code = run_on_screen(edit state) catch e { io.report(1, "marble: can't use the terminal: {e}") }
+  if state.desk.has_unsaved_work() and not state.desk.has_quit { rescue(state.desk.app.tray.sheet) }
+  code
 }

@@ -55,3 +55,28 @@ test "a file that isn't a sheet is left alone" {
   expect main() == 1 and Fs.files["list.txt"] == "milk"
   expect Log.lines.any(line => line.contains("can't open"))
 }
+
+test "Ctrl-C and a hangup each keep the unsaved sheet, in a file of its own" {
+  run_as_written()
+  Stdin.after(1s, " \x03")
+  expect main() == 130 and Log.lines.any(line => line.contains("rescued-1.marble"))
+
+  Stdin.after(1s, "  q")
+  Signals.after(2s, :hup)
+  _ = main()
+  expect sheet_file.load("rescued-1.marble").moves.size == 1
+  expect sheet_file.load("rescued-2.marble").moves.size == 2
+}
+
+test "a sheet that was discarded isn't kept" {
+  run_as_written()
+  Stdin.after(1s, " qd")
+  expect main() == 0 and Fs.files.is_empty()
+}
+
+test "a sheet that can't be kept is printed" {
+  run_as_written()
+  Fs.free_bytes = 0
+  Stdin.after(1s, " \x03")
+  expect main() == 130 and Stdout.out.contains(`"radius":1250`)
+}

@@ -31,5 +31,16 @@ pub fn save(path: Path, sheet: Sheet, earlier: Sheet?) {
 // Saves a sheet over whatever is there.
 pub fn save_over(path: Path, sheet: Sheet) { io.save(path, encode(sheet)) }
 
+// Saves a sheet in the working folder under a name that's free, and returns the name.
+pub fn rescue(sheet: Sheet) -> Text {
+  var number = 0
+  loop {
+    number += 1
+    name = "rescued-{number}{extension}"
+    io.save_new("./{name}", encode(sheet)) catch io.Error { reason: :exists, .. } { continue }
+    return name
+  }
+}
+
 // Returns the names of the sheets in the working folder.
 pub fn names() -> List<Text> { io.list_names(".").filter(name => name.ends_with(extension)) }

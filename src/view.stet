@@ -33,13 +33,14 @@ pub fn show(edit desk: Desk, edit easel: Easel, support: ColorSupport) {
   if ui.is_pressed(:char('s')) { desk.save() }
   if ui.is_pressed(:char('S')) { desk.ask_for_name() }
   if ui.is_pressed(:char('o')) { desk.offer_sheets() }
-  if ui.is_pressed(:char('q')) { ui.quit() }
+  if ui.is_pressed(:char('q')) { desk.leave(:quit) }
   ui.on_event(event => {
     desk.app.obey(keys.command_for(event) else return false)
     true
   })
 
   dialogs.show(edit desk)
+  if desk.has_quit { ui.quit() }
 }
 
 fn show_bath(edit app: App, edit easel: Easel, paints: Paints) {

@@ -157,3 +157,34 @@ test "a save that fails says why, and the sheet stays unsaved" {
   screen = screen_after(" sa\r")
   expect screen.contains("Not saved") and screen.contains("unsaved")
 }
+
+fn quits_after(keys: Str) -> Bool {
+  var window = Window {}
+  window.session.send_keys(keys, uses_alt: false)
+  _ = window.screen_in(0s)
+  window.session.has_quit()
+}
+
+test "q asks first if there's unsaved work" {
+  expect quits_after("q") and quits_after(" uq") and quits_after(" sa\rq")
+  expect not quits_after(" q") and not quits_after(" qq\r ") and not quits_after(" sb\rpq")
+  expect quits_after(" qd") and quits_after(" qsc\r")
+  expect sheet_file.names() == ["a.marble", "b.marble", "c.marble"]
+}
+
+test "a quit that was called off doesn't happen at the next save" {
+  expect not quits_after(" q\x1bsa\r") and not quits_after(" qs\x1bsb\r")
+}
+
+test "a quit is called off if its save fails" {
+  Fs.free_bytes = 0
+  expect not quits_after(" qsa\r")
+}
+
+test "opening a sheet asks first if there's unsaved work" {
+  _ = screen_after(" sa\r")
+  var window = Window {}
+  expect window.press("   o\r").contains("isn't saved")
+  expect window.press("sb\r").contains("istanbul  a.marble")
+  expect sheet_file.load("b.marble").moves.size == 3 and window.desk.app.tray.sheet.moves.size == 1
+}
