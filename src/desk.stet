@@ -9,7 +9,12 @@ import ./sheet_file { Occupied }
 // yet to be made, and `clearings` is how often the bath had been cleared.
 data Home { path: Path, held: Sheet?, clearings: Int }
 
-pub type Dialog = name(Text) | replace(Path) | choose(names: List<Text>, selected: Size) | unsaved
+pub type Dialog =
+  | name(Text)
+  | replace(Path)
+  | choose(names: List<Text>, selected: Size)
+  | unsaved
+  | help
 
 // The ways to leave the sheet that's in the tray.
 pub type Departure = quit | open(name: Text)

@@ -1,6 +1,8 @@
 // The boxes that open over the bath. Esc closes each of them, and changes nothing.
 import extra/term_ui as ui
+import extra/tui { Run, Style }
 import ./desk { Desk }
+import ./keys
 import ./sheet_file
 
 pub fn show(edit desk: Desk) {
@@ -9,6 +11,7 @@ pub fn show(edit desk: Desk) {
     :replace(path) => confirm_replacing(edit desk, path)
     :choose(names, selected) => choose_sheet(edit desk, names, selected)
     :unsaved => offer_to_save(edit desk)
+    :help => show_help(edit desk)
   }
 }
 
@@ -52,5 +55,22 @@ fn offer_to_save(edit desk: Desk) {
     if ui.is_pressed(:char('s'), help: "save it") { desk.save() }
     if ui.is_pressed(:char('d'), help: "discard it") { desk.depart() }
     footer(edit desk)
+  })
+}
+
+fn show_help(edit desk: Desk) {
+  ui.dialog("help", "Paper marbling tray", width: :fixed(72), gap: 1, () => {
+    help_table(keys.descriptions)
+    help_table(keys.recipes)
+    if ui.is_pressed(:char('?')) { desk.go_back() }
+    footer(edit desk)
+  })
+}
+
+fn help_table(rows: [(Str, Str)]) {
+  ui.column(() => {
+    for (heading, text) in rows {
+      ui.styled_text([Run { text: heading.pad_end(14), style: Style { bold: true } }, Run { text }])
+    }
   })
 }

@@ -3,6 +3,25 @@ import extra/tui { Event }
 import ./app { Command }
 import ./sheet { Direction, Ink }
 
+// The keys for files and dialogs are described here too, and src/view.stet handles those.
+pub const descriptions: [(Str, Str)] = [
+  ("arrows, hjkl", "move the cursor, and with Shift move it further"),
+  ("space", "let a drop fall. More on the same spot make rings"),
+  ("1-6  p", "pick an ink, or change the palette"),
+  ("+  -", "change the drop's size, or the comb's spacing"),
+  ("b", "flick the brush, to spatter drops all over"),
+  ("n", "dip or lift the needle, which follows the cursor"),
+  ("c", "take or put down the comb. Arrows draw it across"),
+  ("u  r  x", "undo, redo, or clear the bath"),
+  ("s  S  o  q", "save, save under a new name, open, or quit"),
+]
+
+pub const recipes: [(Str, Str)] = [
+  ("A heart", "five drops, go above them, n, and pull down through"),
+  ("Feathers", "b b b, then c, down, up"),
+  ("Scales", "feathers, then - - and right"),
+]
+
 pub fn command_for(event: Event) -> Command? {
   :key(key, mods) = event else return none
   if mods is not :plain | :shift { return none }

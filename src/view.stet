@@ -33,6 +33,7 @@ pub fn show(edit desk: Desk, edit easel: Easel, support: ColorSupport) {
   if ui.is_pressed(:char('s')) { desk.save() }
   if ui.is_pressed(:char('S')) { desk.ask_for_name() }
   if ui.is_pressed(:char('o')) { desk.offer_sheets() }
+  if ui.is_pressed(:char('?')) { desk.dialog = :help }
   if ui.is_pressed(:char('q')) { desk.leave(:quit) }
   ui.on_event(event => {
     desk.app.obey(keys.command_for(event) else return false)
@@ -136,7 +137,7 @@ fn draw_shelf(edit frame: Frame, app: App, paints: Paints) {
 fn gauge(level: Int, levels: Int) -> Text { "●".repeat(level) + "○".repeat(levels - level) }
 
 table hints(tool: Tool) -> Str {
-  :dropper   => "arrows move  space drop  1-6 ink  b brush  n needle  c comb  u undo  q quit"
-  :needle(_) => "arrows pull the needle  n lift it  u undo  q quit"
-  :comb      => "arrows draw the comb across  +/- spacing  c put it down  u undo  q quit"
+  :dropper   => "←↑↓→ move  space drop  b brush  n needle  c comb  u undo  s save  ? help  q quit"
+  :needle(_) => "arrows pull the needle  n lift it  u undo  ? help"
+  :comb      => "arrows draw the comb across  +/- spacing  c put it down  u undo  ? help"
 }

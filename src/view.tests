@@ -188,3 +188,35 @@ test "opening a sheet asks first if there's unsaved work" {
   expect window.press("sb\r").contains("istanbul  a.marble")
   expect sheet_file.load("b.marble").moves.size == 3 and window.desk.app.tray.sheet.moves.size == 1
 }
+
+test "? shows all of the help on an ordinary terminal, and no key marbles behind it" {
+  screen = screen_after("?")
+  for (_, text) in keys.descriptions { expect screen.contains(text) }
+  for (_, text) in keys.recipes { expect screen.contains(text) }
+  expect screen_after("? b?") == screen_after("")
+}
+
+type Stroke = Int where 0 <= it < 24
+type Side = Int where 0 <= it <= 14
+
+test "whatever was typed, in any window, undo brings back the picture from before a drop" (
+  strokes: List<(Stroke, Side, Side)>,
+) {
+  var window = Window {}
+  for (stroke, columns, rows) in strokes.first_items(30) {
+    if stroke == 23 {
+      window.session.resize((columns, rows))
+    } else {
+      window.session.send_keys(" hjklHJKL3+-bnncurxp ns"[stroke..stroke + 1])
+    }
+
+    _ = window.screen_in(10ms)
+  }
+
+  window.session.resize((30, 10))
+  _ = window.press("\x1b")
+  before = copy window.easel.picture
+  _ = window.press(" ")
+  _ = window.press("u")
+  expect window.easel.picture == before
+}
