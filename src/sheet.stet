@@ -40,6 +40,13 @@ pub type Move =
 
 // Returns the places that a tool touched. A comb has none, since it goes everywhere.
 pub fn Move.spots(self) -> List<Spot> {
+  claim if self is :drop(drop) { result.has(drop.center) }
+  claim if self is :spatter(drops) {
+    every drop in drops { result.has(drop.center) }
+  }
+
+  claim if self is :pull(path) { result == path }
+
   match self {
     :drop(drop) => [drop.center]
     :spatter(drops) => drops.map(drop => drop.center)

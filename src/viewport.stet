@@ -21,9 +21,24 @@ fn cell_size_to_show(coordinate: Coordinate, cells: Cells) -> Pitch {
   2 * coordinate.abs() / (2 * cells_beyond_middle + 1) + 1
 }
 
+// Returns which of a line of cells of this size a coordinate falls in.
+fn cell_at(coordinate: Coordinate, cells: Cells, size: Int) -> Int {
+  require 1 <= size <= 1 << 32
+
+  claim if size >= cell_size_to_show(coordinate, cells) { 0 <= result < cells }
+
+  cells / 2 + (2 * coordinate + size).floor_div(2 * size)
+}
+
 // Returns the closest view that has every place where a move was made. So work that was done at
 // the edge of a wide window isn't cut off in a narrow one.
 pub fn Viewport.fit(moves: [Move], columns: Cells, rows: Cells) -> Viewport {
+  claim result.columns == columns and result.rows == rows
+  claim result.pitch * columns >= min_width and result.pitch * 2 * rows >= min_height
+  claim every move in moves {
+    every spot in move.spots() { result.shows(spot) }
+  }
+
   var pitch: Pitch = max(min_width.ceil_div(columns), min_height.ceil_div(2 * rows))
   for move in moves {
     for spot in move.spots() { pitch = max(pitch, pitch_to_show(spot, columns, rows)) }
@@ -38,13 +53,17 @@ fn pitch_to_show(spot: Spot, columns: Cells, rows: Cells) -> Pitch {
 
 // Returns the column and row of a spot, which may be off the screen.
 pub fn Viewport.cell_of(self, spot: Spot) -> (Int, Int) {
-  column = @columns / 2 + (2 * spot.x + @pitch).floor_div(2 * @pitch)
-  row = @rows / 2 + (spot.y + @pitch).floor_div(2 * @pitch)
-  (column, row)
+  (cell_at(spot.x, @columns, @pitch), cell_at(spot.y, @rows, 2 * @pitch))
 }
 
 // Returns whether a move could be made here without making the view zoom out.
-pub fn Viewport.shows(self, spot: Spot) -> Bool { pitch_to_show(spot, @columns, @rows) <= @pitch }
+pub fn Viewport.shows(self, spot: Spot) -> Bool {
+  claim if result {
+    0 <= @cell_of(spot).0 < @columns and 0 <= @cell_of(spot).1 < @rows
+  }
+
+  pitch_to_show(spot, @columns, @rows) <= @pitch
+}
 
 // Returns the spot that's so many cells from another, or none if that's off the screen.
 pub fn Viewport.step(self, from: Spot, columns: i8, rows: i8) -> Spot? {
