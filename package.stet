@@ -4,3 +4,9 @@ stet 55 sha384:26ddffcae810c9e652173bd82c143449b901fbec22662ef3d37be99e9c436ea6b
 limits src/main.stet
   may edit ., args
   only src/sheet_file may use files
+
+// The script compares the files that the program has saved.
+limits test/run.stet
+  may read .
+  may run $PROGRAM *
+  only test/run may use files

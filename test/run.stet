@@ -1,40 +1,62 @@
 // Types into the built program, PROGRAM, on a terminal of its own, and checks what it draws.
-//
-// Keep this to starting, a key or two and quitting. Test whole screens with a ui.Session.
 import exec
+import io
 import net
 import settings
 import tasks
 import extra/tui
 
+const columns = 200
+const rows = 50
+
+// Runs the program and quits. Each cue is some keys to type, and the text that should then show.
+fn play(cues: [(Str, Str)]) {
+  program = settings.program("PROGRAM") else panic("PROGRAM isn't set")
+  options = exec.Start {
+    input: :terminal,
+    output: :terminal,
+    rows,
+    columns,
+    input_permit: exec.any_input(),
+  }
+
+  :started(child) = exec.start(program, options) else panic("it didn't start")
+  terminal = Exec.stream(child, :input) else panic("it has no terminal")
+  var screen = tui.Pane.new(columns, rows, 0)
+  wait_for(terminal, edit screen, "drop ●●●○○")
+  for (keys, text) in cues {
+    terminal.add(keys.bytes)
+    wait_for(terminal, edit screen, text)
+  }
+
+  terminal.add("q".bytes)
+
+  // Read to the end, since it can't end while the terminal's buffer is full.
+  while tasks.limit_waits(30s, () => terminal.next()) is not none {}
+  if not exec.wait_for_end(child) is :exited(0) { panic("it didn't end cleanly") }
+}
+
 // Plays the program's output on `screen`, which is a terminal emulator, until that shows `text`.
 fn wait_for(terminal: net.Conn, edit screen: tui.Pane, text: Str) {
   while not screen.frame(0).text().contains(text) {
-    output = tasks.limit_waits(10s, () => terminal.next()) catch _ { none }
+    output = tasks.limit_waits(30s, () => terminal.next()) catch _ { none }
     _ = screen.push(output else panic("it didn't show {text}, but {screen.frame(0).text()}"))
   }
 }
 
 fn main() {
-  program = settings.program("PROGRAM") else panic("PROGRAM isn't set")
-  options = exec.Start {
-    input: :terminal,
-    output: :terminal,
-    rows: 24,
-    columns: 80,
-    input_permit: exec.any_input(),
-  }
+  // This is far more work than one sitting: 200 drops, 10,000 steps of the needle and 200 combings.
+  long_session = "  lj".repeat(100) + "n" + "HKLJ".repeat(500) + "nc" + "jlkh".repeat(50) + "c"
+  play([(long_session + "slong\r", "Saved ./long.marble")])
+  saved = io.read("long.marble")
 
-  // To pass arguments, write "{program} ARG" in place of `program`.
-  :started(child) = exec.start(program, options) else panic("it didn't start")
-  terminal = Exec.stream(child, :input) else panic("it has no terminal")
-  var screen = tui.Pane.new(80, 24, 0)
-  wait_for(terminal, edit screen, "drop ●●●○○")
-  terminal.add("+".bytes)
-  wait_for(terminal, edit screen, "drop ●●●●○")
-  terminal.add("q".bytes)
+  // Reopened, worked on and undone, it's the same sheet to the byte.
+  play([
+    ("o", "Open a sheet"),
+    ("\r", "istanbul  long.marble"),
+    ("bp", "iznik  long.marble  unsaved"),
+    ("uuScopy\r", "Saved ./copy.marble"),
+  ])
 
-  // Read to the end, since it can't end while the terminal's buffer is full.
-  while tasks.limit_waits(10s, () => terminal.next()) is not none {}
-  if not exec.wait_for_end(child) is :exited(0) { panic("it didn't end cleanly") }
+  if io.read("copy.marble") != saved { panic("the sheet has changed") }
 }
