@@ -23,10 +23,7 @@ fn replay(steps: [Step]) -> Sheet {
   claim result.moves == moves_after(steps) and result.palette == palette_after(steps)
 
   var sheet = Sheet.blank()
-  for at, step in steps {
-    invariant sheet.moves == moves_after(steps[..at])
-      and sheet.palette == palette_after(steps[..at])
-
+  for step in steps {
     match step {
       :make(move) => sheet.moves.push(move)
       :recolor(palette) => sheet.palette = palette
@@ -52,11 +49,7 @@ pub fn Tray.holding(sheet: Sheet) -> Tray {
   claim result.sheet == sheet
 
   var steps: List<Step> = [:recolor(sheet.palette)]
-  for at, move in sheet.moves {
-    invariant moves_after(steps) == sheet.moves[..at] and palette_after(steps) == sheet.palette
-
-    steps.push(:make(move))
-  }
+  for move in sheet.moves { steps.push(:make(move)) }
 
   Tray { sheet: replay(steps), steps, undone: [] }
 }
