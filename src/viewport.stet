@@ -26,6 +26,7 @@ fn cell_at(coordinate: Coordinate, cells: Cells, size: Int) -> Int {
   require 1 <= size <= 1 << 32
 
   claim if size >= cell_size_to_show(coordinate, cells) { 0 <= result < cells }
+  claim (coordinate - (result - cells / 2) * size).abs() * 2 <= size
 
   cells / 2 + (2 * coordinate + size).floor_div(2 * size)
 }

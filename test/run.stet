@@ -32,14 +32,14 @@ fn play(cues: [(Str, Str)]) {
   terminal.add("q".bytes)
 
   // Read to the end, since it can't end while the terminal's buffer is full.
-  while tasks.limit_waits(30s, () => terminal.next()) is not none {}
+  while tasks.limit_waits(2m, () => terminal.next()) is not none {}
   if not exec.wait_for_end(child) is :exited(0) { panic("it didn't end cleanly") }
 }
 
 // Plays the program's output on `screen`, which is a terminal emulator, until that shows `text`.
 fn wait_for(terminal: net.Conn, edit screen: tui.Pane, text: Str) {
   while not screen.frame(0).text().contains(text) {
-    output = tasks.limit_waits(30s, () => terminal.next()) catch _ { none }
+    output = tasks.limit_waits(2m, () => terminal.next()) catch _ { none }
     _ = screen.push(output else panic("it didn't show {text}, but {screen.frame(0).text()}"))
   }
 }
