@@ -2,7 +2,9 @@
 
 ## Open questions about the spec
 - "A resize shows the same design" doesn't say what happens when the window changes shape. Here the
-  design is scaled and never stretched, and the spare room shows more of the bath.
+  design is scaled and never stretched, and the spare room shows more of the bath. The view zooms
+  out as far as it must to hold every drop's center and every needle's path, but ink that has spread
+  past those can be out of sight in a window of another shape.
 
 ## Rules that must always hold
 1. Inks never blend. Each spot of the bath shows one ink that I dropped, or bare water.
@@ -14,6 +16,20 @@
 7. My work is never thrown away, and another sheet is never saved over, unless I say so.
 
 ## Other rules
-- One undo takes back a whole pull of the needle, from where it went in. Undo, redo, a drop and
-  clearing all lift the needle.
+- The bath has no walls, so ink can be pushed off the screen.
+- A band that's thinner than half a cell shows as specks, and is never averaged with its neighbors.
+- Each new spot starts from the ink that was picked. An ink that was just picked is used even on top
+  of the last drop.
+- Going down or right, one of the comb's teeth runs through the cursor. Going up or left, the teeth
+  run midway between those tracks, so that back and forth doesn't cancel out.
+- One undo takes back a whole pull of the needle, from where it went in, or a whole flick of the
+  brush. Clearing and a change of palette can be undone too, and so can a reopened sheet's moves.
+- Any other change to the sheet lifts the needle. A drop or the brush also puts the comb down.
 - A new step after an undo discards what could have been redone.
+- A change of palette recolors the whole sheet, and is saved with it.
+- `.marble` is added to a typed name, which can't contain a `/`.
+- Clearing the bath starts a new sheet, so `s` then asks for a name.
+- A save asks first if the file holds anything but the sheet that this tray last opened or saved there.
+- Quitting or opening asks first if the sheet is unsaved. An empty bath has nothing to save.
+- After Ctrl-C, a signal or a closed terminal, an unsaved sheet is kept as `rescued-N.marble` in the
+  working folder. If that fails, its JSON is printed.
