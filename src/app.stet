@@ -50,6 +50,8 @@ pub type App {
   picked_ink: Ink = 0,
   // True from picking an ink until it's dropped.
   is_ink_fresh: Bool = false,
+  // How often the bath has been cleared. Undo doesn't lower it, so no two sheets get one number.
+  clearings: Int = 0,
   rng: random.Rng,
 }
 
@@ -155,6 +157,7 @@ fn App.spatter(edit self) {
 
 fn App.clear(edit self) {
   if @tray.sheet.moves.is_empty() { return }
-  @tray.perform(:clear)
+  @clearings += 1
+  @tray.perform(:clear(@clearings))
   @notice = "The bath is clear. Press u to bring the sheet back."
 }

@@ -6,8 +6,8 @@ import ./sheet { Sheet }
 import ./sheet_file { Occupied }
 
 // The file that a sheet came from or was saved to. `held` is what was in it then, or none if it's
-// yet to be made, and `clearings` is how often the bath had been cleared.
-data Home { path: Path, held: Sheet?, clearings: Int }
+// yet to be made, and `sheet_number` says which of the tray's sheets it belongs to.
+data Home { path: Path, held: Sheet?, sheet_number: Int }
 
 pub type Dialog =
   | name(Text)
@@ -33,21 +33,21 @@ pub fn Desk.new(take app: App) -> Desk { Desk { app } }
 // Opens the file that the command line names. If it's missing, the first save makes it.
 pub fn Desk.start_on(edit self, path: Path) {
   @load(path) catch io.Error { reason: :missing, .. } {
-    @home = Home { path, held: none, clearings: 0 }
+    @home = Home { path, held: none, sheet_number: 0 }
   }
 }
 
 fn Desk.load(edit self, path: Path) {
   sheet = sheet_file.load(path)
   @app.lay_out(sheet)
-  @home = Home { path, held: sheet, clearings: 0 }
+  @home = Home { path, held: sheet, sheet_number: 0 }
 }
 
 // Returns the file of the sheet that's in the tray. Clearing the bath starts another sheet, which
 // mustn't be saved over the finished one.
 pub fn Desk.path(self) -> Path? {
   home = try @home
-  if home.clearings == @app.tray.clearings() { home.path } else { none }
+  if home.sheet_number == @app.tray.sheet_number() { home.path } else { none }
 }
 
 pub fn Desk.has_unsaved_work(self) -> Bool {
@@ -94,7 +94,7 @@ fn Desk.report_unsaved(edit self, problem: io.Error) {
 }
 
 fn Desk.note_saved(edit self, path: Path) {
-  @home = Home { path, held: @app.tray.sheet, clearings: @app.tray.clearings() }
+  @home = Home { path, held: @app.tray.sheet, sheet_number: @app.tray.sheet_number() }
   @app.notice = "Saved {path.display()}"
   @depart()
 }

@@ -2,7 +2,11 @@
 // to it, so undo only has to forget a step, and never has to reverse one.
 import ./sheet { Move, Palette, Sheet, Spot }
 
-pub type Step = make(Move) | recolor(Palette) | clear
+pub type Step =
+  | make(Move)
+  | recolor(Palette)
+  // Clearing the bath starts another sheet, and gives it a number.
+  | clear(sheet_number: Int)
 
 spec fn moves_after(steps: [Step]) -> [Move] {
   last = steps.last() else return []
@@ -10,7 +14,7 @@ spec fn moves_after(steps: [Step]) -> [Move] {
   match last {
     :make(move) => earlier + [move]
     :recolor(_) => earlier
-    :clear => []
+    :clear(_) => []
   }
 }
 
@@ -27,7 +31,7 @@ fn replay(steps: [Step]) -> Sheet {
     match step {
       :make(move) => sheet.moves.push(move)
       :recolor(palette) => sheet.palette = palette
-      :clear => sheet.moves.clear()
+      :clear(_) => sheet.moves.clear()
     }
   }
 
@@ -54,7 +58,14 @@ pub fn Tray.holding(sheet: Sheet) -> Tray {
   Tray { sheet: replay(steps), steps, undone: [] }
 }
 
-pub fn Tray.clearings(self) -> Int { @steps.count(step => step is :clear) }
+// Returns which sheet is in the tray. It's 0 until the bath is cleared.
+pub fn Tray.sheet_number(self) -> Int {
+  for step in reverse @steps {
+    if step is :clear(number) { return number }
+  }
+
+  0
+}
 
 pub fn Tray.perform(edit self, take step: Step) {
   claim @steps == old @steps + [step] and @undone.is_empty()

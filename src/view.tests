@@ -144,6 +144,14 @@ test "a new sheet in a cleared bath isn't saved over the last one" {
   expect screen_after(" sb\rxubs").contains("Saved ./b.marble")
 }
 
+test "nor is one that's started after undoing the clearing that started the saved one" {
+  expect screen_after(" xbsa\ruux s").contains("Save the sheet as")
+  expect sheet_file.load("a.marble").moves is [:spatter(_)]
+
+  // Redo goes back to the saved sheet itself, which keeps its file.
+  expect screen_after(" xbsb\ruurr s").contains("Saved ./b.marble")
+}
+
 test "a name that won't do is refused, and so is a file that isn't a sheet" {
   expect screen_after("o").contains("no saved sheets")
   expect screen_after(" s{each("", " ", "../a")}\r").contains("Type a name") and Fs.files.is_empty()
