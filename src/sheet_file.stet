@@ -28,8 +28,9 @@ pub fn save(path: Path, sheet: Sheet, earlier: Sheet?) {
   })
 }
 
-// Saves a sheet over whatever is there.
-pub fn save_over(path: Path, sheet: Sheet) { io.save(path, encode(sheet)) }
+// Saves a sheet over whatever is there. `io.save` wouldn't wait its turn, so another tray's `save`
+// could overwrite this one unseen.
+pub fn save_over(path: Path, sheet: Sheet) { io.update(path, _ => encode(sheet)) }
 
 // Saves a sheet in the working folder under a name that's free, and returns the name.
 pub fn rescue(sheet: Sheet) -> Text {

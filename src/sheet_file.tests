@@ -71,12 +71,47 @@ test "of two trays that save over one sheet at once, the second is refused" {
   expect load("a.marble") == sheets[if were_saved[0] { 0 } else { 1 }]
 }
 
+test "a sheet that replaces a file isn't lost to a tray that's saving there at the same time" {
+  save("a.marble", blank, none)
+  replacement = Sheet { ..sample(), palette: :iznik }
+  simulate(only: [], () => {
+    _ = tasks.map([true, false], is_replacing => {
+      if is_replacing {
+        save_over("a.marble", replacement)
+      } else {
+        save("a.marble", sample(), blank) catch Occupied {} {}
+      }
+    })
+  })
+
+  expect load("a.marble") == replacement
+}
+
 test "a power cut during a save leaves the old sheet or the new one" {
   save("a.marble", blank, none)
   Disk.power_loss_after = each(0..10)
   save("a.marble", sample(), blank) catch _ {}
   Disk.restart(each(0..5))
   expect [blank, sample()].has(load("a.marble"))
+}
+
+// Returns whether the sample was said to be saved over a blank sheet.
+fn try_to_save_sample(is_replacing: Bool) -> Bool {
+  if is_replacing {
+    save_over("a.marble", sample()) catch _ { return false }
+  } else {
+    save("a.marble", sample(), blank) catch _ { return false }
+  }
+
+  true
+}
+
+test "a sheet that's said to be saved survives a power cut, and so does one that wasn't replaced" {
+  save("a.marble", blank, none)
+  Disk.power_loss_after = each(0..20)
+  was_saved = try_to_save_sample(is_replacing: each(false, true))
+  Disk.restart(each(0..5))
+  expect load("a.marble") == sample() or (not was_saved and load("a.marble") == blank)
 }
 
 test "only sheets are listed" {
