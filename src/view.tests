@@ -1,32 +1,9 @@
-// A Session runs the view with no terminal. With no colors each ink has a texture, which a test
-// can read.
+// These tests type into the view, and read the screen.
 import system { FakeDisk }
 import ./sheet_file
+import ./window { Window }
 
 with Fs, Disk, FileInfo, FileControl = FakeDisk.new()
-
-type Window {
-  desk: Desk = Desk.new(App.new(1)),
-  easel: Easel = Easel.new(),
-  session: ui.Session = ui.Session.new((80, 24)),
-}
-
-fn Window.screen_in(edit self, delay: Duration) -> Text {
-  @session.advance(delay)
-  frame = @session.render((edit provider) => with ui.View = edit provider {
-    show(edit @desk, edit @easel, :no_color)
-  })
-
-  frame.text()
-}
-
-// Types the keys, and returns the screen once the bath is still.
-fn Window.press(edit self, keys: Str) -> Text {
-  @session.send_keys(keys)
-  var screen = @screen_in(0s)
-  while @session.next_timeout() is not none { screen = @screen_in(1s) }
-  screen
-}
 
 fn screen_after(keys: Str) -> Text {
   var window = Window {}

@@ -1,0 +1,166 @@
+// Two marblers share a folder, and each does a drawn mix of things through the keys. A model that's
+// written from NOTES.md says which questions each has to be asked, and what every file then holds.
+import json
+import sim
+import system { FakeDisk }
+import ./sheet { Sheet }
+import ./window { Window }
+
+with Fs, Disk, FileInfo, FileControl = FakeDisk.new()
+
+// What each file should hold.
+type Folder = Map<Text, Sheet>
+
+// The sheet that a marbler last opened or saved, as it was then.
+data Filed { name: Text, sheet: Sheet, label: Int }
+
+// Each clearing starts a sheet with a new label. `labels` has the label at each point that undo and
+// redo can reach, and `at` is the present.
+type Marbler {
+  window: Window = Window { session: ui.Session.new((56, 11)) },
+  screen: Text = "",
+  // What should be in the tray.
+  sheet: Sheet = Sheet.blank(),
+  labels: List<Int> = [0],
+  at: Size = 0,
+  newest_label: Int = 0,
+  filed: Filed? = none,
+}
+
+fn Marbler.sheet_in_tray(self) -> Sheet { @window.desk.app.tray.sheet }
+
+fn Marbler.press(edit self, keys: Str) {
+  @window.session.send_keys(keys, uses_alt: false)
+  @screen = @window.screen_in(0s)
+}
+
+fn Marbler.note_step(edit self, label: Int) {
+  @labels.truncate(@at + 1)
+  @labels.push(label)
+  @at += 1
+}
+
+fn expect_on_disk(folder: Folder) {
+  expect Fs.files.size == folder.size
+  for name, sheet in folder { expect json.decode_saved<Sheet>(Fs.files[name]) == sheet }
+}
+
+const escape = "\x1b"
+
+// Expects a question, with nothing lost yet, and gives one of these answers to it.
+fn Marbler.answer(edit self, folder: Folder, question: Str, answers: [Str]) -> Text {
+  expect @screen.contains(question)
+  expect @sheet_in_tray() == @sheet and not @window.session.has_quit()
+  expect_on_disk(folder)
+
+  answer = sim.one_of(answers)
+  @press(answer)
+  answer
+}
+
+// Each of the next four follows the dialogs to their end, and returns whether the marbler went
+// through with it.
+
+fn Marbler.save(edit self, edit folder: Folder) -> Bool {
+  if @filed is some(filed) and filed.label == @labels[@at] {
+    return @save_in(edit folder, filed.name, filed.sheet)
+  }
+
+  @save_by_name(edit folder)
+}
+
+fn Marbler.save_by_name(edit self, edit folder: Folder) -> Bool {
+  typed = @answer(folder, "Save the sheet as", ["a\r", "b\r", "a.marble\r", "b\r", escape])
+  typed != escape and @save_in(edit folder, "{typed[..1]}.marble", none)
+}
+
+fn Marbler.save_in(edit self, edit folder: Folder, name: Str, expected: Sheet?) -> Bool {
+  if folder.has(name) and folder.get(name) != expected {
+    // None of these is a yes.
+    @press(sim.one_of(["", "\r", " ", "s", "d", "q"]))
+    answer = @answer(folder, "{name} holds something else", ["y", "y", "n", escape])
+    if answer == "n" { return @save_by_name(edit folder) }
+    if answer == escape { return false }
+  }
+
+  if Fs.write_errors_one_in == 1 and folder.get(name) != @sheet {
+    expect @screen.contains("Not saved")
+    return false
+  }
+
+  folder[name] = @sheet
+  @filed = Filed { name, sheet: @sheet, label: @labels[@at] }
+  true
+}
+
+fn Marbler.leave(edit self, edit folder: Folder) -> Bool {
+  if not @has_unsaved_work() { return true }
+
+  // None of these gives the sheet up.
+  @press(sim.one_of(["", "\r", " ", "y", "x", "q"]))
+  answer = @answer(folder, "This sheet isn't saved", ["s", "s", "d", escape])
+  answer == "d" or (answer == "s" and @save(edit folder))
+}
+
+fn Marbler.has_unsaved_work(self) -> Bool {
+  not @sheet.moves.is_empty() and @filed?.sheet != @sheet
+}
+
+fn Marbler.open(edit self, edit folder: Folder) {
+  if folder.is_empty() { return }
+  names = folder.keys().sorted()
+  position = Sim.below(names.size)
+  @press("\x1b[B".repeat(position))
+  if @answer(folder, "Open a sheet", ["\r", "\r", escape]) == escape { return }
+  if not @leave(edit folder) { return }
+
+  name = names[position]
+  @sheet = folder[name]
+  @filed = Filed { name, sheet: @sheet, label: @newest_label }
+
+  // Its palette and each of its moves can be undone.
+  @at = @sheet.moves.size + 1
+  @labels = List.filled(@at + 1, @newest_label)
+}
+
+fn Marbler.act(edit self, edit folder: Folder, key: Char) {
+  @press("{key}")
+  match key {
+    ' ' | 'p' => @note_step(@labels[@at])
+    'x' => if not @sheet.moves.is_empty() {
+      @newest_label += 1
+      @note_step(@newest_label)
+    }
+    'u' => @at = max(@at - 1, 0)
+    'r' => @at = min(@at + 1, @labels.size - 1)
+    's' => _ = @save(edit folder)
+    'S' => _ = @save_by_name(edit folder)
+    'o' => @open(edit folder)
+    'q' => {
+      expect @leave(edit folder) == @window.session.has_quit()
+      if @window.session.has_quit() { self = Marbler {} }
+    }
+    else => panic("the model doesn't know {key}")
+  }
+
+  // What these keys do to the sheet is checked in src/app.tests.
+  if key is ' ' | 'p' | 'x' | 'u' | 'r' { @sheet = @sheet_in_tray() }
+
+  expect @sheet_in_tray() == @sheet and not @window.session.has_quit()
+  expect @window.desk.dialog is none and @window.desk.has_unsaved_work() == @has_unsaved_work()
+  expect_on_disk(folder)
+}
+
+test "no work is lost and no sheet is saved over without a yes, whatever two marblers do" (
+  is_shared: Bool,
+) {
+  var marblers = [Marbler {}, Marbler {}], folder = Folder()
+  for _ in 0..30 {
+    Fs.write_errors_one_in = if Sim.below(10) == 9 { 1 } else { 0 }
+    edit marbler = marblers[if is_shared { Sim.below(2) } else { 0 }]
+
+    // Runs of keys get further than single ones would.
+    keys = sim.one_of([" ", " ", " s", "p", "x", "x ", "u", "uu", "r", "rr", "s", "S", "o", "q"])
+    for key in keys.chars { marbler.act(edit folder, key) }
+  }
+}
