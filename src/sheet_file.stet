@@ -10,30 +10,72 @@ pub data Occupied {}
 
 fn encode(sheet: Sheet) -> List<u8> {
   claim json.decode_saved<Sheet>(result) == sheet
+  claim json.spells(result, sheet)
 
   json.encode(sheet).into_bytes()
 }
 
-pub fn load(path: Path) -> Sheet { json.decode_saved<Sheet>(io.read(path)) }
+pub fn load(path: Path) -> Sheet {
+  claim never uses files except [files.read]
+  claim io.read.calls.size == 1 and io.read(path) called
+
+  // If the file holds what was written for a sheet, that very sheet comes back.
+  claim every io.read returned contents {
+    every sheet: Sheet {
+      if json.spells(contents, sheet) { succeeds and result == sheet }
+    }
+  }
+
+  json.decode_saved<Sheet>(io.read(path))
+}
 
 // Saves a sheet if the name is free, or if the file still holds `earlier`.
 pub fn save(path: Path, sheet: Sheet, earlier: Sheet?) {
+  claim never uses files except [io.update]
+  claim before io.update(updated) { updated == path }
+  claim if succeeds { io.update returned _ }
+
   io.update(path, contents => {
-    if contents is some(bytes) {
-      held = json.decode_saved<Sheet>(bytes) catch _ { fail Occupied {} }
-      if earlier != held { fail Occupied {} }
-    }
+    claim if succeeds { json.spells(result, sheet) }
+    claim succeeds == may_replace(contents, earlier)
+
+    if not may_replace(contents, earlier) { fail Occupied {} }
+    encode(sheet)
+  })
+}
+
+// Returns whether a file is missing, or holds just the sheet that's expected.
+fn may_replace(contents: [u8]?, expected: Sheet?) -> Bool {
+  claim if contents is none { result }
+  claim if contents is some(bytes) {
+    result == (json.decode_saved<Sheet>(bytes) returns held and expected == held)
+  }
+
+  bytes = contents else return true
+  held = json.decode_saved<Sheet>(bytes) catch _ { return false }
+  expected == held
+}
+
+// Saves a sheet over whatever is there. `io.save` wouldn't wait its turn, so another tray's `save`
+// could overwrite this one unseen.
+pub fn save_over(path: Path, sheet: Sheet) {
+  claim never uses files except [io.update]
+  claim before io.update(updated) { updated == path }
+  claim if succeeds { io.update returned _ }
+
+  io.update(path, _ => {
+    claim json.spells(result, sheet)
 
     encode(sheet)
   })
 }
 
-// Saves a sheet over whatever is there. `io.save` wouldn't wait its turn, so another tray's `save`
-// could overwrite this one unseen.
-pub fn save_over(path: Path, sheet: Sheet) { io.update(path, _ => encode(sheet)) }
-
 // Saves a sheet in the working folder under a name that's free, and returns the name.
 pub fn rescue(sheet: Sheet) -> Text {
+  claim never uses files except [io.save_new]
+  claim before io.save_new(_, contents) { json.spells(contents, sheet) }
+  claim if succeeds { io.save_new returned _ }
+
   var number = 0
   loop {
     number += 1
