@@ -1,7 +1,7 @@
 // The marbler's tools, and what each command does. This knows nothing about keys or colors.
 import random
 import ./sheet { Comb, Direction, Drop, Ink, Length, Sheet, Spot, following_ink, ink_count }
-import ./tray { Tray }
+import ./tray { Step, Tray }
 import ./viewport { Cells, Viewport }
 
 pub const drop_radii: [Length; 5] = [450, 800, 1250, 1800, 2500]
@@ -54,17 +54,24 @@ pub type App {
   clearings: Int = 0,
   rng: random.Rng,
 }
+  claim if @tool is :needle(true) {
+    @tray.steps.last() is some(:make(:pull(path))) and path.last() == @cursor
+  }
 
 // The seed decides where the brush's drops land.
 pub fn App.new(seed: u64) -> App { App { rng: random.new(seed) } }
 
 // Puts a saved sheet in the tray, in place of what was there.
 pub fn App.lay_out(edit self, sheet: Sheet) {
+  claim @tray.sheet == sheet
+
   (@tray, @tool) = (Tray.holding(sheet), :dropper)
   @resize(@viewport.columns, @viewport.rows)
 }
 
 pub fn App.resize(edit self, columns: Cells, rows: Cells) {
+  claim identical(self, App { ..old self, viewport: @viewport, cursor: @cursor })
+
   @viewport = Viewport.fit(@tray.sheet.moves, columns, rows)
   @cursor = @viewport.bring_in(@cursor)
 }
@@ -95,14 +102,58 @@ pub fn App.comb_going(self, direction: Direction) -> Comb {
   Comb { direction, spacing, tooth: tooth.floor_mod(spacing) }
 }
 
+// Returns whether a command leaves the sheet and its history just as they are.
+spec fn is_idle(app: App, command: Command) -> Bool {
+  match command {
+    :go(_, _) => app.tool is :dropper
+    :pick_ink(_) | :resize_tool(_) | :toggle_needle | :toggle_comb | :lift_tool => true
+    :drop | :spatter | :next_palette => false
+    :clear => app.tray.sheet.moves.is_empty()
+    :undo => app.tray.steps.is_empty()
+    :redo => app.tray.undone.is_empty()
+  }
+}
+
+// Returns whether this is the step that a command calls for, unless it pulls the needle.
+spec fn is_step_for(app: App, command: Command, step: Step) -> Bool {
+  match command {
+    :go(direction, _) => step is :make(:comb(comb)) and comb.direction == direction
+    :drop => step is :make(:drop(drop)) and drop.center == app.cursor and drop.ink == app.ink()
+    :spatter => step is :make(:spatter(_))
+    :next_palette => step is :recolor(palette) and palette != app.tray.sheet.palette
+    :clear => step is :clear(_)
+    :redo => app.tray.undone.last() == step
+    else => false
+  }
+}
+
+// The steps from before the needle went in.
+spec fn App.steps_before_pull(self) -> [Step] {
+  if @tool is :needle(true) { @tray.steps[..max(@tray.steps.size - 1, 0)] } else { @tray.steps }
+}
+
 pub fn App.obey(edit self, command: Command) {
+  claim if is_idle(old self, command) {
+    @tray == old @tray
+  } else if command is :undo {
+    (old @tray.steps).last() is some(step)
+      and @tray.steps + [step] == old @tray.steps
+      and @tray.undone == old @tray.undone + [step]
+  } else if command is :go(_, _) and (old @tool) is :needle(_) {
+    @tool is :needle(_) and @steps_before_pull() == (old self).steps_before_pull()
+  } else {
+    @tray.steps.last() is some(step)
+      and @tray.steps == old @tray.steps + [step]
+      and is_step_for(old self, command, step)
+  }
+
   @notice.clear()
 
   // These leave the needle no pull to carry on.
   if @tool is :needle(_) and command is :next_palette | :clear | :undo | :redo { @tool = :dropper }
   match command {
     :go(direction, _) if @tool is :comb => @tray.perform(:make(:comb(@comb_going(direction))))
-    :go(direction, pace) => for _ in 0..pace.steps { @step(direction) }
+    :go(direction, pace) => @go(direction, pace)
     :pick_ink(ink) => (@picked_ink, @is_ink_fresh) = (ink, true)
     :resize_tool(by) => {
       edit size = if @tool is :comb { @comb_size } else { @drop_size }
@@ -121,6 +172,18 @@ pub fn App.obey(edit self, command: Command) {
 
   // The view has to hold every move, and there may now be more of them or fewer.
   @resize(@viewport.columns, @viewport.rows)
+}
+
+fn App.go(edit self, direction: Direction, pace: Pace) {
+  claim if (old @tool) is :needle(_) {
+    @tool is :needle(_) and @steps_before_pull() == (old self).steps_before_pull()
+  } else {
+    @tool == old @tool and @tray == old @tray
+  }
+
+  claim if @tool is :needle(false) { @cursor == old @cursor and @tray == old @tray }
+
+  for _ in 0..pace.steps { @step(direction) }
 }
 
 // Two columns are as wide as one row is tall.
@@ -156,8 +219,46 @@ fn App.spatter(edit self) {
 }
 
 fn App.clear(edit self) {
+  proved require @tool is not :needle(_)
+
   if @tray.sheet.moves.is_empty() { return }
   @clearings += 1
   @tray.perform(:clear(@clearings))
   @notice = "The bath is clear. Press u to bring the sheet back."
+}
+
+// The rules, from the marbler's side. These functions are only here to be proved.
+
+// If a command changes the sheet, one undo brings back exactly the sheet from before
+// it, and redo then brings back the change. A pull that's under way is the next rule's subject.
+pub fn undo_takes_back_a_command(before: App, command: Command) -> Bool {
+  claim result
+
+  if command is :undo or (command is :go(_, _) and before.tool is :needle(true)) { return true }
+  var app = copy before
+  app.obey(command)
+  changed = app.tray.sheet
+  if changed == before.tray.sheet { return true }
+
+  app.obey(:undo)
+  if app.tray.sheet != before.tray.sheet { return false }
+  app.obey(:redo)
+  app.tray.sheet == changed
+}
+
+// Wherever the needle goes once it's dipped, one undo takes back the whole pull.
+pub fn undo_takes_back_a_whole_pull(before: App, route: [(Direction, Pace)]) -> Bool {
+  claim result
+
+  var app = copy before
+  app.obey(:lift_tool)
+  app.obey(:toggle_needle)
+  for (direction, pace) in route {
+    invariant app.tool is :needle(_) and app.steps_before_pull() == before.tray.steps
+
+    app.obey(:go(direction, pace))
+  }
+
+  if app.tray.sheet != before.tray.sheet { app.obey(:undo) }
+  app.tray.sheet == before.tray.sheet
 }

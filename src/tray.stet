@@ -69,7 +69,13 @@ pub fn Tray.sheet_number(self) -> Int {
 
 pub fn Tray.perform(edit self, take step: Step) {
   claim @steps == old @steps + [step] and @undone.is_empty()
-  claim if step is :make(move) { @sheet.moves == old @sheet.moves + [move] }
+  claim @sheet.moves == match step {
+    :make(move) => old @sheet.moves + [move]
+    :recolor(_) => old @sheet.moves
+    :clear(_) => []
+  }
+
+  claim @sheet.palette == if step is :recolor(palette) { palette } else { old @sheet.palette }
 
   @steps.push(step)
   @undone.clear()
@@ -87,6 +93,10 @@ pub fn Tray.extend_pull(edit self, to: Spot) -> Bool {
     self == old self
   }
 
+  claim if (old @steps).last() is some(:make(:pull(path))) {
+    @steps.last() is some(:make(:pull(longer))) and longer == path + [to] and @undone.is_empty()
+  }
+
   some(:make(:pull(path))) = @steps.last() else return false
   @steps[@steps.size - 1] = :make(:pull(path + [to]))
   @undone.clear()
@@ -98,6 +108,7 @@ pub fn Tray.extend_pull(edit self, to: Spot) -> Bool {
 pub fn Tray.undo(edit self) -> Bool {
   claim result == not (old @steps).is_empty()
   claim if result { @steps == (old @steps)[..(old @steps).size - 1] } else { self == old self }
+  claim if (old @steps).last() is some(step) { @undone == old @undone + [step] }
 
   @undone.push(@steps.pop() else return false)
   @sheet = replay(@steps)
@@ -107,6 +118,11 @@ pub fn Tray.undo(edit self) -> Bool {
 // Returns false if there's nothing to redo.
 pub fn Tray.redo(edit self) -> Bool {
   claim result == not (old @undone).is_empty()
+  claim if (old @undone).last() is some(step) {
+    @steps == old @steps + [step] and @undone + [step] == old @undone
+  } else {
+    self == old self
+  }
 
   @steps.push(@undone.pop() else return false)
   @sheet = replay(@steps)

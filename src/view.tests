@@ -1,5 +1,6 @@
 // These tests type into the view, and read the screen.
 import system { FakeDisk }
+import ./sheet { Sheet }
 import ./sheet_file
 import ./window { Window }
 
@@ -204,4 +205,40 @@ test "whatever was typed, in any window, undo brings back the picture from befor
   _ = window.press(" ")
   _ = window.press("u")
   expect window.easel.picture == before
+}
+
+test "undo and redo bring back the sheet and the picture from each side of every step" (
+  strokes: List<Stroke>,
+) {
+  var window = Window { session: ui.Session.new((24, 8)) }
+  _ = window.press("")
+  var seen: List<(Sheet, Picture?)> = [(Sheet.blank(), window.easel.picture)], at = 0
+  var is_pulling = false
+  for stroke in strokes.first_items(30) {
+    key = " hjklHJKL3+-bnnccuuurrxp"[stroke..stroke + 1]
+    _ = window.press(key)
+    now = (window.desk.app.tray.sheet, window.easel.picture)
+    if key == "u" {
+      at = max(at - 1, 0)
+    } else if key == "r" {
+      at = min(at + 1, seen.size - 1)
+    } else if now.0 != seen[at].0 {
+      // All of one pull is one step.
+      is_pull = "hjklHJKL".contains(key) and window.desk.app.tool is :needle(_)
+      if not (is_pull and is_pulling) { at += 1 }
+      is_pulling = is_pull
+      seen.truncate(at)
+      seen.push(now)
+    }
+
+    if window.desk.app.tool is not :needle(_) { is_pulling = false }
+    expect now == seen[at]
+  }
+
+  for earlier in reverse seen[..at] {
+    _ = window.press("u")
+    expect (window.desk.app.tray.sheet, window.easel.picture) == earlier
+  }
+
+  expect window.press("u").contains("nothing to")
 }
