@@ -59,17 +59,28 @@ pub type App {
   }
 
 // The seed decides where the brush's drops land.
-pub fn App.new(seed: u64) -> App { App { rng: random.new(seed) } }
+pub fn App.new(seed: u64) -> App {
+  claim result.is_fitted()
+
+  App { rng: random.new(seed) }
+}
+
+// Returns whether the view is the one for this sheet, and has the cursor in it.
+spec fn App.is_fitted(self) -> Bool {
+  @viewport == Viewport.fit(@tray.sheet.moves, @viewport.columns, @viewport.rows)
+    and @viewport.shows(@cursor)
+}
 
 // Puts a saved sheet in the tray, in place of what was there.
 pub fn App.lay_out(edit self, sheet: Sheet) {
-  claim @tray.sheet == sheet
+  claim @tray.sheet == sheet and @is_fitted()
 
   (@tray, @tool) = (Tray.holding(sheet), :dropper)
   @resize(@viewport.columns, @viewport.rows)
 }
 
 pub fn App.resize(edit self, columns: Cells, rows: Cells) {
+  claim @is_fitted() and @viewport.columns == columns and @viewport.rows == rows
   claim identical(self, App { ..old self, viewport: @viewport, cursor: @cursor })
 
   @viewport = Viewport.fit(@tray.sheet.moves, columns, rows)
@@ -133,6 +144,8 @@ spec fn App.steps_before_pull(self) -> [Step] {
 }
 
 pub fn App.obey(edit self, command: Command) {
+  claim @is_fitted()
+  claim @viewport.columns == old @viewport.columns and @viewport.rows == old @viewport.rows
   claim if is_idle(old self, command) {
     @tray == old @tray
   } else if command is :undo {

@@ -1,4 +1,5 @@
 import ./flow { flows_of }
+import ./samples { Kind, any_moves }
 import ./sheet { Comb, Direction, Drop, Move, Spot }
 
 fn rings() -> List<Move> {
@@ -35,6 +36,25 @@ test "a wider window shows the same design, with more water at the sides" {
   for row in 0..25 {
     for column in 0..90 {
       expect narrow.cell(column, row) == wide.cell(column + 20, row)
+    }
+  }
+}
+
+test "windows of other sizes and shapes show the same design, whatever tools made it" (
+  kinds: List<Kind>,
+) {
+  moves = any_moves(kinds.first_items(8) + [Kind.pull, :comb], 3000)
+  small = picture_of(moves, 30, 9)
+  large = picture_of(moves, 90, 27)
+  tall = picture_of(moves, 30, 21)
+  expect small.pixels.any(ink => ink is not none)
+
+  // The large window has three pixels each way for one, and the tall one six more rows on top.
+  for line in 0..18 {
+    for column in 0..30 {
+      ink = small.pixels[line * 30 + column]
+      expect large.pixels[(3 * line + 1) * 90 + 3 * column] == ink
+      expect tall.pixels[(line + 12) * 30 + column] == ink
     }
   }
 }

@@ -40,12 +40,13 @@ pub type Move =
 
 // Returns the places that a tool touched. A comb has none, since it goes everywhere.
 pub fn Move.spots(self) -> List<Spot> {
-  claim if self is :drop(drop) { result.has(drop.center) }
+  claim if self is :drop(drop) { result == [drop.center] }
   claim if self is :spatter(drops) {
-    every drop in drops { result.has(drop.center) }
+    result.size == drops.size and every at, drop in drops { result[at] == drop.center }
   }
 
   claim if self is :pull(path) { result == path }
+  claim if self is :comb(_) { result.is_empty() }
 
   match self {
     :drop(drop) => [drop.center]

@@ -15,8 +15,26 @@ type Pitch = Int where 1 <= it <= 2 * max_coordinate + 1
 
 pub data Viewport { columns: Cells, rows: Cells, pitch: Pitch }
 
+// Returns whether a coordinate is between the two ends of a line of cells of this size.
+spec fn is_within(coordinate: Int, cells: Int, size: Int) -> Bool {
+  -(2 * (cells / 2) + 1) * size < 2 * coordinate < (2 * ((cells - 1) / 2) + 1) * size
+}
+
+spec fn is_in_window(spot: Spot, columns: Int, rows: Int, pitch: Int) -> Bool {
+  is_within(spot.x, columns, pitch) and is_within(spot.y, rows, 2 * pitch)
+}
+
+// Returns whether a view would show enough of the bath, and every place where a move was made.
+spec fn is_wide_enough(moves: [Move], columns: Int, rows: Int, pitch: Int) -> Bool {
+  pitch * columns >= min_width and pitch * 2 * rows >= min_height and every move in moves {
+    every spot in move.spots() { is_in_window(spot, columns, rows, pitch) }
+  }
+}
+
 // Returns the smallest cell for which this coordinate falls within a line of `cells`.
 fn cell_size_to_show(coordinate: Coordinate, cells: Cells) -> Pitch {
+  claim every size: Int { is_within(coordinate, cells, size) == (size >= result) }
+
   cells_beyond_middle = if coordinate < 0 { cells / 2 } else { (cells - 1) / 2 }
   2 * coordinate.abs() / (2 * cells_beyond_middle + 1) + 1
 }
@@ -40,6 +58,10 @@ pub fn Viewport.fit(moves: [Move], columns: Cells, rows: Cells) -> Viewport {
     every spot in move.spots() { result.shows(spot) }
   }
 
+  // It zooms out no further than it must.
+  claim is_wide_enough(moves, columns, rows, result.pitch)
+  claim every closer in 1..result.pitch { not is_wide_enough(moves, columns, rows, closer) }
+
   var pitch: Pitch = max(min_width.ceil_div(columns), min_height.ceil_div(2 * rows))
   for move in moves {
     for spot in move.spots() { pitch = max(pitch, pitch_to_show(spot, columns, rows)) }
@@ -49,6 +71,10 @@ pub fn Viewport.fit(moves: [Move], columns: Cells, rows: Cells) -> Viewport {
 }
 
 fn pitch_to_show(spot: Spot, columns: Cells, rows: Cells) -> Pitch {
+  claim every pitch: Pitch {
+    is_in_window(spot, columns, rows, pitch) == (pitch >= result)
+  }
+
   max(cell_size_to_show(spot.x, columns), cell_size_to_show(spot.y, rows).ceil_div(2))
 }
 
@@ -59,6 +85,7 @@ pub fn Viewport.cell_of(self, spot: Spot) -> (Int, Int) {
 
 // Returns whether a move could be made here without making the view zoom out.
 pub fn Viewport.shows(self, spot: Spot) -> Bool {
+  claim result == is_in_window(spot, @columns, @rows, @pitch)
   claim if result {
     0 <= @cell_of(spot).0 < @columns and 0 <= @cell_of(spot).1 < @rows
   }
@@ -86,6 +113,8 @@ pub fn Viewport.spot_in(self, column: Int, row: Int) -> Spot? {
 
 // Returns this spot if it's on the screen, and otherwise one at the edge that it's beyond.
 pub fn Viewport.bring_in(self, spot: Spot) -> Spot {
+  claim @shows(result) and (result == spot) == @shows(spot)
+
   if @shows(spot) { return spot }
   Spot {
     x: spot.x.clamp(-(@columns / 2) * @pitch, (@columns - 1) / 2 * @pitch),
@@ -102,10 +131,33 @@ pub fn Viewport.tooth_cells(self, comb: Comb) -> List<Int> {
   })
 }
 
+// Twice the x and twice the y of a pixel's center, which makes them whole numbers. The grid is
+// square, and its middle cell is over the center of the bath, so no window stretches, shifts or
+// flips the design.
+spec fn Viewport.doubled_x(self, column: Int) -> Int { 2 * (column - @columns / 2) * @pitch }
+spec fn Viewport.doubled_y(self, line: Int) -> Int { (2 * (line - @rows / 2 * 2) - 1) * @pitch }
+
 // Returns the center of a pixel. `line` counts half rows from the top.
 pub fn Viewport.pixel_center(self, column: Int, line: Int) -> Point {
+  claim if 0 <= column < @columns and 0 <= line < 2 * @rows {
+    (2.0 * result.x - F64(@doubled_x(column))).abs() <= 0.01
+      and (2.0 * result.y - F64(@doubled_y(line))).abs() <= 0.01
+  }
+
   Point {
     x: F64(column - @columns / 2) * F64(@pitch),
     y: (F64(line - @rows / 2 * 2) - 0.5) * F64(@pitch),
+  }
+}
+
+// The cell that's worked out for a spot is the one that's painted there: the spot lies in one of
+// its two pixels.
+pub proof fn a_spot_is_painted_in_its_cell(viewport: Viewport, spot: Spot) {
+  claim {
+    (column, row) = viewport.cell_of(spot)
+    (2 * spot.x - viewport.doubled_x(column)).abs() <= viewport.pitch
+      and any line in 2 * row..2 * row + 2 {
+        (2 * spot.y - viewport.doubled_y(line)).abs() <= viewport.pitch
+      }
   }
 }

@@ -50,3 +50,9 @@ test "a comb's teeth are in the cells of the tracks that they leave" {
   expect viewport.tooth_cells(Comb { direction: :up, spacing: 6000, tooth: 456 }) == [16, 42, 68]
   expect viewport.tooth_cells(Comb { direction: :left, spacing: 3800, tooth: 0 }) == [3, 11, 19]
 }
+
+test "the view zooms out just enough for work that was done in a wider window" {
+  moves = [drop_at(Spot { x: 20_000, y: 0 })]
+  viewport = Viewport.fit(moves, 80, 22)
+  expect viewport.pitch == 507 and viewport.cell_of(Spot { x: 20_000, y: 0 }) == (79, 11)
+}
