@@ -125,14 +125,57 @@ pub fn Flow.partway(self, share: F64) -> Flow {
   }
 }
 
+// One flow for each drop, for each step that the needle took, and for each pass of the comb.
+pub spec fn history_of(moves: [Move]) -> [Flow] {
+  claim spreads_only_inks_of(result, moves)
+
+  newest = moves.last() else return []
+  history_of(moves[..moves.size - 1]) + match newest {
+    :drop(drop) => [:spread(Spread.of(drop))]
+    :spatter(drops) => spreads_of(drops)
+    :pull(path) => wakes_along(path)
+    :comb(comb) => [:shear(Shear.of(comb))]
+  }
+}
+
+spec fn spreads_of(drops: [Drop]) -> [Flow] {
+  claim every flow in result {
+    flow is :spread(spread) and drops.any(drop => drop.ink == spread.ink)
+  }
+
+  newest = drops.last() else return []
+  spreads_of(drops[..drops.size - 1]) + [:spread(Spread.of(newest))]
+}
+
+spec fn wakes_along(path: [Spot]) -> [Flow] {
+  claim every flow in result { flow is :wake(_) }
+
+  if path.size < 2 { return [] }
+  (from, to) = (path[path.size - 2], path[path.size - 1])
+  wakes_along(path[..path.size - 1]) + if from == to { [] } else { [:wake(Wake.of(from, to))] }
+}
+
 // Returns the flows that these moves caused, oldest first.
 pub fn flows_of(moves: [Move]) -> List<Flow> {
+  claim identical(result, history_of(moves))
+
   var flows = List<Flow>()
-  for move in moves {
+  for done, move in moves {
+    invariant identical(flows, history_of(moves[..done]))
+
     match move {
       :drop(drop) => flows.push(:spread(Spread.of(drop)))
-      :spatter(drops) => for drop in drops { flows.push(:spread(Spread.of(drop))) }
+      :spatter(drops) => for at, drop in drops {
+        invariant identical(flows, history_of(moves[..done]) + spreads_of(drops[..at]))
+
+        flows.push(:spread(Spread.of(drop)))
+      }
       :pull(path) => for at in 1..path.size {
+        invariant identical(
+          flows,
+          history_of(moves[..done]) + wakes_along(path[..min(at, path.size)]),
+        )
+
         if path[at - 1] != path[at] { flows.push(:wake(Wake.of(path[at - 1], path[at]))) }
       }
       :comb(comb) => flows.push(:shear(Shear.of(comb)))
@@ -142,11 +185,32 @@ pub fn flows_of(moves: [Move]) -> List<Flow> {
   flows
 }
 
+// The ink at a point is that of the drop which has just spread over it. Otherwise it's whatever was
+// at the one place that the newest flow carried here, so nothing is mixed or painted over.
+pub spec fn traced_ink(flows: [Flow], point: Point) -> Ink? {
+  claim if result is some(ink) {
+    any flow in flows { flow is :spread(spread) and spread.ink == ink }
+  }
+
+  newest = flows.last() else return none
+  earlier = flows[..flows.size - 1]
+  match newest {
+    :spread(spread) if spread.covers(point) => spread.ink
+    :spread(spread) => traced_ink(earlier, spread.rewind(point))
+    :wake(wake) => traced_ink(earlier, wake.rewind(point))
+    :shear(shear) => traced_ink(earlier, shear.rewind(point))
+  }
+}
+
 // Returns the ink at a point after these flows, or none for bare water. This is the plain
-// definition, which src/picture.stet is tested against.
+// version, which src/picture.stet is tested against.
 pub fn ink_at(flows: [Flow], point: Point) -> Ink? {
+  claim result == traced_ink(flows, point)
+
   var origin = point
-  for flow in reverse flows {
+  for at, flow in reverse flows {
+    invariant traced_ink(flows[..at], origin) == traced_ink(flows, point)
+
     match flow {
       :spread(spread) => {
         if spread.covers(origin) { return spread.ink }
@@ -158,4 +222,26 @@ pub fn ink_at(flows: [Flow], point: Point) -> Ink? {
   }
 
   none
+}
+
+pub spec fn was_dropped(ink: Ink, moves: [Move]) -> Bool {
+  any move in moves {
+    match move {
+      :drop(drop) => drop.ink == ink
+      :spatter(drops) => drops.any(drop => drop.ink == ink)
+      :pull(_) | :comb(_) => false
+    }
+  }
+}
+
+// Returns whether each ink that these flows spread was dropped by one of these moves.
+pub spec fn spreads_only_inks_of(flows: [Flow], moves: [Move]) -> Bool {
+  every flow in flows {
+    if flow is :spread(spread) { was_dropped(spread.ink, moves) }
+  }
+}
+
+// No stroke makes an ink of its own. Each point has one ink that the marbler dropped, or none.
+pub proof fn only_dropped_ink_is_seen(moves: [Move], point: Point) {
+  claim if traced_ink(history_of(moves), point) is some(ink) { was_dropped(ink, moves) }
 }

@@ -31,6 +31,13 @@ fn Paints.color(self, ink: Ink?) -> Color {
 
 // Returns the character and the style of a cell that has these two pixels.
 pub fn Paints.cell(self, upper: Ink?, lower: Ink?) -> (Str, Style) {
+  // With colors, each half has just the color of its own ink.
+  claim if @support is not :plain | :no_color {
+    (glyph, style) = result
+    style.background == @color(upper)
+      and if glyph == "▄" { style.color == @color(lower) } else { glyph == " " and upper == lower }
+  }
+
   if @support is :plain | :no_color { return (textures[position(upper)], Style {}) }
 
   // A blank fills its cell in every font, while a block may leave a hairline.

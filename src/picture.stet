@@ -1,6 +1,6 @@
 // The ink that each pixel of a viewport shows.
 import cores
-import ./flow { Flow, Point }
+import ./flow { Flow, Point, traced_ink }
 import ./sheet { Ink }
 import ./viewport { Viewport }
 
@@ -10,22 +10,50 @@ const no_ink = -1
 // `pixels` goes line by line from the top, with none for bare water.
 pub data Picture { viewport: Viewport, pixels: List<Ink?> }
 
-pub fn Picture.paint(flows: [Flow], viewport: Viewport) -> Picture {
-  columns = viewport.columns
-  count = 2 * viewport.rows * columns
-  starts = List.filled_by(count.ceil_div(batch_size), batch => batch * batch_size)
-  batches = cores.map(starts, start => {
-    var xs = [0.0; batch_size], ys = [0.0; batch_size]
-    for k in 0..batch_size {
-      center = viewport.pixel_center((start + k) % columns, (start + k) / columns)
-      (xs[k], ys[k]) = (center.x, center.y)
-    }
+// A pixel has the one ink that's at its center.
+spec fn pixel_ink(flows: [Flow], viewport: Viewport, at: Size) -> Ink? {
+  traced_ink(flows, viewport.pixel_center(at % viewport.columns, at / viewport.columns))
+}
 
-    trace_batch(flows, xs, ys)
-  })
+pub spec fn Picture.is_of(self, flows: [Flow]) -> Bool {
+  @pixels.size == 2 * @viewport.rows * @viewport.columns
+    and every at in 0..@pixels.size { @pixels[at] == pixel_ink(flows, @viewport, at) }
+}
+
+pub fn Picture.paint(flows: [Flow], viewport: Viewport) -> Picture {
+  claim result.viewport == viewport and result.is_of(flows)
+
+  count = 2 * viewport.rows * viewport.columns
+  starts = List.filled_by(count.ceil_div(batch_size), batch => batch * batch_size)
+  batches = cores.map(starts, start => paint_batch(flows, viewport, start))
+  prove every at in 0..count {
+    batches[at / batch_size][at % batch_size] == (pixel_ink(flows, viewport, at) else no_ink)
+  }
 
   pixels = List.filled_by(count, at => Ink.of(batches[at / batch_size][at % batch_size]))
   Picture { viewport, pixels }
+}
+
+// Returns the inks of the pixels from `start` on.
+fn paint_batch(flows: [Flow], viewport: Viewport, start: Int) -> [Int; batch_size] {
+  require 0 <= start < 2 * viewport.rows * viewport.columns
+
+  claim every k in 0..batch_size {
+    result[k] == (pixel_ink(flows, viewport, start + k) else no_ink)
+  }
+
+  columns = viewport.columns
+  var xs = [0.0; batch_size], ys = [0.0; batch_size]
+  for k in 0..batch_size {
+    invariant every j in 0..k {
+      traced_ink(flows, Point { x: xs[j], y: ys[j] }) == pixel_ink(flows, viewport, start + j)
+    }
+
+    center = viewport.pixel_center((start + k) % columns, (start + k) / columns)
+    (xs[k], ys[k]) = (center.x, center.y)
+  }
+
+  trace_batch(flows, xs, ys)
 }
 
 // Does what `flow.ink_at` does for many points at once, and gives `no_ink` for bare water. Every
@@ -38,8 +66,21 @@ simd fn trace_batch(
   take xs: [F64; batch_size],
   take ys: [F64; batch_size],
 ) -> [Int; batch_size] {
+  claim every k in 0..batch_size {
+    result[k] == (traced_ink(flows, Point { x: (old xs)[k], y: (old ys)[k] }) else no_ink)
+  }
+
   var inks = [no_ink; batch_size]
-  for flow in reverse flows {
+  for at, flow in reverse flows {
+    invariant every k in 0..batch_size {
+      (traced_ink(flows, Point { x: (old xs)[k], y: (old ys)[k] }) else no_ink)
+        == if inks[k] == no_ink {
+          traced_ink(flows[..at], Point { x: xs[k], y: ys[k] }) else no_ink
+        } else {
+          inks[k]
+        }
+    }
+
     match flow {
       :spread(spread) => {
         for k in 0..batch_size {
@@ -66,7 +107,14 @@ simd fn trace_batch(
 }
 
 // Returns the upper and lower pixels of a cell.
-pub fn Picture.cell(self, column: Int, row: Int) -> (Ink?, Ink?) {
+pub fn Picture.cell(self, column: Size, row: Size) -> (Ink?, Ink?) {
+  claim every flows: List<Flow> {
+    if @is_of(flows) and column < @viewport.columns and row < @viewport.rows {
+      result.0 == traced_ink(flows, @viewport.pixel_center(column, 2 * row))
+        and result.1 == traced_ink(flows, @viewport.pixel_center(column, 2 * row + 1))
+    }
+  }
+
   upper = 2 * row * @viewport.columns + column
   (@pixels[upper], @pixels[upper + @viewport.columns])
 }

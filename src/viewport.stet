@@ -138,8 +138,8 @@ spec fn Viewport.doubled_x(self, column: Int) -> Int { 2 * (column - @columns / 
 spec fn Viewport.doubled_y(self, line: Int) -> Int { (2 * (line - @rows / 2 * 2) - 1) * @pitch }
 
 // Returns the center of a pixel. `line` counts half rows from the top.
-pub fn Viewport.pixel_center(self, column: Int, line: Int) -> Point {
-  claim if 0 <= column < @columns and 0 <= line < 2 * @rows {
+pub fn Viewport.pixel_center(self, column: Size, line: Size) -> Point {
+  claim if column < @columns and line < 2 * @rows {
     (2.0 * result.x - F64(@doubled_x(column))).abs() <= 0.01
       and (2.0 * result.y - F64(@doubled_y(line))).abs() <= 0.01
   }
