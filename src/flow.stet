@@ -118,6 +118,9 @@ pub type Flow = spread(Spread) | wake(Wake) | shear(Shear)
 
 // Returns this flow as it is when only a share of it has happened. A share of 1 changes nothing.
 pub fn Flow.partway(self, share: F64) -> Flow {
+  claim if share == 1.0 { identical(result, self) }
+
+  if share == 1.0 { return self }
   match self {
     :spread(spread) => :spread(Spread { ..spread, squared_radius: spread.squared_radius * share })
     :wake(wake) => :wake(Wake { ..wake, slide: wake.slide * share })

@@ -1,6 +1,8 @@
 // These tests type into the view, and read the screen.
 import system { FakeDisk }
-import ./sheet { Sheet }
+import ./flow { Point }
+import ./samples { Kind, any_moves }
+import ./sheet { Palette, Sheet }
 import ./sheet_file
 import ./window { Window }
 
@@ -241,4 +243,33 @@ test "undo and redo bring back the sheet and the picture from each side of every
   }
 
   expect window.press("u").contains("nothing to")
+}
+
+test "each half of each cell on the screen has the color of the ink at its place in the bath" (
+  palette: Palette,
+  kinds: List<Kind>,
+) {
+  moves = any_moves(kinds.first_items(8), 3000)
+  var window = Window {}
+  _ = window.press("b")
+  window.desk.app.lay_out(Sheet { palette, moves })
+  window.session.resize((30, 11))
+  _ = window.press("")
+
+  // The bath has 30 by 9 cells, each 600 wide. The cursor hides the middle one.
+  flows = flow.flows_of(moves)
+  paints = Paints { palette, support: :true_color }
+  var expected = Frame.new((30, 9))
+  for row in 0..9 {
+    for column in 0..30 {
+      (x, y) = (F64(600 * (column - 15)), F64(1200 * (row - 4)))
+      upper = flow.ink_at(flows, Point { x, y: y - 300.0 })
+      lower = flow.ink_at(flows, Point { x, y: y + 300.0 })
+      (glyph, style) = paints.cell(upper, lower)
+      expected.put(column, row, glyph, style)
+    }
+  }
+
+  expected.put(15, 4, "+", tool_style)
+  expect window.frame(:true_color).runs()[..9] == expected.runs()
 }
