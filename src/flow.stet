@@ -3,6 +3,8 @@
 // history, newest first, until the point turns out to have come from a drop.
 import ./sheet { Comb, Drop, Ink, Move, Spot }
 
+part areas
+
 pub data Point { x: F64, y: F64 }
 
 pub fn Point.at(spot: Spot) -> Point { Point { x: F64(spot.x), y: F64(spot.y) } }
@@ -101,15 +103,24 @@ fn Shear.of(comb: Comb) -> Shear {
   }
 }
 
-// Returns where a point was before the comb passed.
-pub inline fn Shear.rewind(self, point: Point) -> Point {
-  across = point.x * @heading.y.abs() + point.y * @heading.x.abs()
-  teeth = (across - @tooth) / @spacing
+// Returns which line a point is on, as an x for a pass up or down, and otherwise a y.
+inline fn Shear.track_of(self, point: Point) -> F64 {
+  point.x * @heading.y.abs() + point.y * @heading.x.abs()
+}
+
+// Returns how far the comb carries the ink on one line.
+inline fn Shear.slide(self, track: F64) -> F64 {
+  teeth = (track - @tooth) / @spacing
   nearness = (2.0 * (teeth - teeth.floor()) - 1.0).abs()  // 1 at a tooth, and 0 midway
 
   // The cube's average is a quarter. Taking that off makes the water between the teeth flow back,
   // as it does in a real tray, so that combing never carries the design out of sight.
-  slide = @travel * (nearness * nearness * nearness - 0.25)
+  @travel * (nearness * nearness * nearness - 0.25)
+}
+
+// Returns where a point was before the comb passed.
+pub inline fn Shear.rewind(self, point: Point) -> Point {
+  slide = @slide(@track_of(point))
   Point { x: point.x - slide * @heading.x, y: point.y - slide * @heading.y }
 }
 

@@ -1,4 +1,5 @@
 import math { pi }
+import ./samples { Kind, any_move, any_moves }
 
 // These keep generated moves near the middle, where they meet one another.
 type Near = Int where -20 <= it <= 20
@@ -180,4 +181,82 @@ test "an edge is still sharp after eighty combings" {
   }
 
   expect ink_after(moves, 1199, 1599) == 0 and ink_after(moves, 1201, 1601) is none
+}
+
+// Returns whether a tiny square here could lie across a drop's rim or a needle's crease, or is in
+// the drop, so that it has no area to measure.
+fn is_torn_at(flow: Flow, point: Point) -> Bool {
+  match flow {
+    :spread(spread) =>
+      point.squared_distance(spread.center).sqrt() < spread.squared_radius.sqrt() + 5.0
+    :wake(wake) => {
+      ((point.y - wake.neck.y) * wake.heading.x - (point.x - wake.neck.x) * wake.heading.y).abs()
+        < 0.01
+    }
+    :shear(_) => false
+  }
+}
+
+type Percent = Int where 1 <= it <= 100
+
+test "every tool keeps every area wherever it's used, even halfway through its motion" (
+  kind: Kind,
+  percent: Percent,
+  x: Near,
+  y: Near,
+) {
+  point = point_near(x, y)
+  for whole in flows_of([any_move(kind, 3000)]) {
+    flow = whole.partway(F64(percent) / 100.0)
+    if is_torn_at(flow, point) { continue }
+    factor = area_factor(point, p => match flow {
+      :spread(spread) => spread.rewind(p)
+      :wake(wake) => wake.rewind(p)
+      :shear(shear) => shear.rewind(p)
+    })
+
+    expect (factor - 1.0).abs() < 1e-3
+  }
+}
+
+fn pushed_by(drop: Drop, point: Point) -> Point {
+  (dx, dy) = (point.x - F64(drop.center.x), point.y - F64(drop.center.y))
+  push = dx.hypot(dy).hypot(F64(drop.radius)) / dx.hypot(dy)
+  Point { x: F64(drop.center.x) + dx * push, y: F64(drop.center.y) + dy * push }
+}
+
+// Returns where a move carries a point. Going forward through a stroke is the same as rewinding
+// the opposite one.
+fn carried_by(move: Move, point: Point) -> Point {
+  var carried = point
+  match move {
+    :drop(drop) => carried = pushed_by(drop, carried)
+    :spatter(drops) => for drop in drops { carried = pushed_by(drop, carried) }
+    :pull(path) => for at in 1..path.size {
+      if path[at] != path[at - 1] { carried = Wake.of(path[at], path[at - 1]).rewind(carried) }
+    }
+    :comb(comb) => {
+      shear = Shear.of(comb)
+      carried = Shear { ..shear, travel: -shear.travel }.rewind(carried)
+    }
+  }
+
+  carried
+}
+
+test "whatever is done later, each speck of ink or water is still there, where it was carried" (
+  earlier: List<Kind>,
+  later: List<Kind>,
+) {
+  before = any_moves(earlier.first_items(4), 2000)
+  added = later.first_items(4).map(kind => any_move(kind, 2000))
+  (old_flows, new_flows) = (flows_of(before), flows_of(before + added))
+  for x in -20..=20 by 4 {
+    for y in -20..=20 by 4 {
+      var point = point_near(x, y)
+      ink = ink_at(old_flows, point)
+      for move in added { point = carried_by(move, point) }
+      expect ink_at(new_flows, point) == ink
+    }
+  }
 }
