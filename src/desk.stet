@@ -1,9 +1,10 @@
 // The tray together with its file: saving, opening, and the questions that those raise.
 import io
 import json
-import ./app { App }
+import ./app { App, Command }
 import ./sheet { Sheet }
 import ./sheet_file { Occupied }
+import ./viewport { Cells }
 
 // The file that a sheet came from or was saved to. `held` is what was in it then, or none if it's
 // yet to be made, and `sheet_number` says which of the tray's sheets it belongs to.
@@ -20,24 +21,75 @@ pub type Dialog =
 pub type Departure = quit | open(name: Text)
 
 pub type Desk {
-  pub app: App,
-  pub dialog: Dialog? = none,
+  pub readonly app: App,
+  pub readonly dialog: Dialog? = none,
   pub readonly has_quit: Bool = false,
   home: Home? = none,
   // This waits until the sheet has been saved or given up.
   departure: Departure? = none,
 }
+  // The sheet is only left if it has no unsaved work, or once it has been saved.
+  claim every pub method except [obey, discard] {
+    stays_with_sheet(old self, self)
+      or not (old self).has_unsaved_work()
+      or was_saved((old self).app.tray.sheet)
+  }
+
+  // A sheet only counts as saved if it was really written to its file, or read from it.
+  claim every pub method { @home == old @home or is_true_to_disk(@home) }
+
+  // A save writes the sheet that's in the tray. Without asking, it can only replace what this same
+  // sheet was when it was last opened or saved there.
+  claim every pub method {
+    before sheet_file.save(path, sheet, earlier) {
+      sheet == (old self).app.tray.sheet
+        and (earlier is none or ((old self).path() == path and (old @home)?.held == earlier))
+    }
+  }
+
+spec fn stays_with_sheet(before: Desk, after: Desk) -> Bool {
+  after.app.tray == before.app.tray and after.has_quit == before.has_quit
+}
+
+spec fn is_true_to_disk(home: Home?) -> Bool {
+  home is some(Home { path, held, .. })
+    and (held is none
+      or (any sheet_file.load(from) returned sheet { from == path and held == sheet })
+      or (any sheet_file.save(to, sheet, _) returned _ { to == path and held == sheet })
+      or (any sheet_file.save_over(to, sheet) returned _ { to == path and held == sheet }))
+}
+
+spec fn was_saved(sheet: Sheet) -> Bool {
+  (any sheet_file.save(_, saved, _) returned _ { saved == sheet })
+    or (any sheet_file.save_over(_, saved) returned _ { saved == sheet })
+}
 
 pub fn Desk.new(take app: App) -> Desk { Desk { app } }
 
+pub fn Desk.obey(edit self, command: Command) {
+  claim @has_quit == old @has_quit
+
+  @app.obey(command)
+}
+
+pub fn Desk.resize(edit self, columns: Cells, rows: Cells) { @app.resize(columns, rows) }
+
 // Opens the file that the command line names. If it's missing, the first save makes it.
 pub fn Desk.start_on(edit self, path: Path) {
+  proved require not @has_unsaved_work()
+
   @load(path) catch io.Error { reason: :missing, .. } {
     @home = Home { path, held: none, sheet_number: 0 }
   }
 }
 
 fn Desk.load(edit self, path: Path) {
+  claim if succeeds {
+    any sheet_file.load(from) returned sheet { from == path and @app.tray.sheet == sheet }
+  }
+
+  claim if succeeds { not @has_unsaved_work() } else { identical(self, old self) }
+
   sheet = sheet_file.load(path)
   @app.lay_out(sheet)
   @home = Home { path, held: sheet, sheet_number: 0 }
@@ -84,6 +136,8 @@ fn Desk.save_to(edit self, path: Path, earlier: Sheet?) {
 
 // Call this only when the marbler has agreed to lose what the file holds.
 pub fn Desk.save_over(edit self, path: Path) {
+  claim before sheet_file.save_over(to, sheet) { to == path and sheet == (old self).app.tray.sheet }
+
   sheet_file.save_over(path, @app.tray.sheet) catch e { return @report_unsaved(e) }
   @note_saved(path)
 }
@@ -112,18 +166,28 @@ pub fn Desk.offer_sheets(edit self) {
   }
 }
 
+pub fn Desk.put_up(edit self, take dialog: Dialog) { @dialog = dialog }
+
 // Closes the dialog, and stays with this sheet.
 pub fn Desk.go_back(edit self) { (@dialog, @departure) = (none, none) }
 
 // Leaves this sheet, but asks first if that would lose any work.
 pub fn Desk.leave(edit self, take departure: Departure) {
+  claim if (old self).has_unsaved_work() {
+    @dialog is some(:unsaved)
+  } else {
+    @dialog is none and (departure is not :quit or @has_quit)
+  }
+
   @departure = departure
   if @has_unsaved_work() { @dialog = :unsaved } else { @depart() }
 }
 
-// Goes ahead with the departure that was waiting, if there is one, whether or not the sheet is
-// saved.
-pub fn Desk.depart(edit self) {
+// Leaves without saving. Call this only when the marbler has agreed to lose the sheet.
+pub fn Desk.discard(edit self) { @depart() }
+
+// Goes ahead with the departure that was waiting, if there is one.
+fn Desk.depart(edit self) {
   @dialog = none
   match @departure.take() else return {
     :quit => @has_quit = true

@@ -15,6 +15,10 @@ pub fn show(edit desk: Desk) {
   }
 }
 
+spec fn was_just_pressed(char: Char) -> Bool {
+  last ui.is_pressed(key) returned true and key == :char(char)
+}
+
 fn footer(edit desk: Desk) {
   if ui.is_pressed(:escape, help: "go back") { desk.go_back() }
   ui.key_help()
@@ -23,13 +27,15 @@ fn footer(edit desk: Desk) {
 fn ask_for_name(edit desk: Desk, take typed: Text) {
   ui.dialog("name", "Save the sheet as", gap: 1, () => {
     is_entered = ui.text_input("name", edit typed, placeholder: "a name, and then Enter")
-    desk.dialog = :name(typed)
+    desk.put_up(:name(typed))
     if is_entered { desk.save_as(typed) }
     footer(edit desk)
   })
 }
 
 fn confirm_replacing(edit desk: Desk, path: Path) {
+  claim before sheet_file.save_over(replaced, _) { replaced == path and was_just_pressed('y') }
+
   ui.dialog("replace", "Replace the file?", gap: 1, () => {
     ui.text("{path.display()} holds something else, which would be lost.")
     if ui.is_pressed(:char('y'), help: "replace it") { desk.save_over(path) }
@@ -44,16 +50,18 @@ fn choose_sheet(edit desk: Desk, names: [Text], selected: Size) {
       ui.label(names[at].trim_suffix(sheet_file.extension))
     })
 
-    desk.dialog = :choose(names, chosen)
+    desk.put_up(:choose(names, chosen))
     if ui.is_pressed(:enter, help: "open") { desk.leave(:open(names[chosen])) }
     footer(edit desk)
   })
 }
 
 fn offer_to_save(edit desk: Desk) {
+  claim before Desk.discard(_) { was_just_pressed('d') }
+
   ui.dialog("unsaved", "This sheet isn't saved", () => {
     if ui.is_pressed(:char('s'), help: "save it") { desk.save() }
-    if ui.is_pressed(:char('d'), help: "discard it") { desk.depart() }
+    if ui.is_pressed(:char('d'), help: "discard it") { desk.discard() }
     footer(edit desk)
   })
 }

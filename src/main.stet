@@ -9,6 +9,7 @@ import terminal
 import extra/term_ui as ui
 import ./app { App }
 import ./desk { Desk }
+import ./dialogs
 import ./easel { Easel }
 import ./sheet { Sheet }
 import ./sheet_file
@@ -20,6 +21,12 @@ data Options {
 }
 
 Options is cli.Cli { file as "FILE" }
+
+claim never uses files except [files.read, Desk.save_to, Desk.save_over, sheet_file.rescue]
+
+// Only these two questions can lead to losing anything, and each has a claim that it takes a yes.
+claim never uses Desk.discard except [dialogs.offer_to_save]
+claim never uses sheet_file.save_over except [dialogs.confirm_replacing]
 
 // How long the program has to finish after a signal such as SIGTERM.
 const time_to_stop = 5s
@@ -47,6 +54,9 @@ fn run_on_screen(edit state: State) -> u8 {
 
 // Keeps a sheet that there was no chance to ask about.
 fn rescue(sheet: Sheet) {
+  claim sheet_file.rescue(sheet) returned _
+    or any Console.print(printed) returned _ { json.spells(printed, sheet) }
+
   name = sheet_file.rescue(sheet) catch e {
     Console.print(json.encode(sheet))
     return Log.line("marble: can't save the sheet, so it's printed above: {e}")
@@ -55,7 +65,15 @@ fn rescue(sheet: Sheet) {
   Log.line("marble: the unsaved sheet was kept as {name}")
 }
 
+spec fn is_looked_after(desk: Desk) -> Bool {
+  desk.has_quit or not desk.has_unsaved_work() or rescue(desk.app.tray.sheet) called
+}
+
 fn main() -> u8 {
+  // However the screen closes, unsaved work is kept unless the marbler chose to quit.
+  claim after run_on_screen(state) returned _ { is_looked_after(state.desk) }
+  claim after run_on_screen(state) failed _ { is_looked_after(state.desk) }
+
   options = cli.read<Options>("marble") catch e { return cli.report(e) }
   var state = State { desk: Desk.new(App.new(u64(Random.below(1 << 32)))), easel: Easel.new() }
   if options.file is some(file) {

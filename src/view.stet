@@ -17,7 +17,7 @@ const muted = Style { dim: true }
 
 pub fn show(edit desk: Desk, edit easel: Easel, support: ColorSupport) {
   paints = Paints { palette: desk.app.tray.sheet.palette, support }
-  show_bath(edit desk.app, edit easel, paints)
+  show_bath(edit desk, edit easel, paints)
   ui.canvas(height: :fixed(1), (edit frame) => {
     draw_shelf(edit frame, desk.app, paints)
     if desk.path()?.name() is some(name) { frame.append("  {name}", Style {}) }
@@ -33,10 +33,10 @@ pub fn show(edit desk: Desk, edit easel: Easel, support: ColorSupport) {
   if ui.is_pressed(:char('s')) { desk.save() }
   if ui.is_pressed(:char('S')) { desk.ask_for_name() }
   if ui.is_pressed(:char('o')) { desk.offer_sheets() }
-  if ui.is_pressed(:char('?')) { desk.dialog = :help }
+  if ui.is_pressed(:char('?')) { desk.put_up(:help) }
   if ui.is_pressed(:char('q')) { desk.leave(:quit) }
   ui.on_event(event => {
-    desk.app.obey(keys.command_for(event) else return false)
+    desk.obey(keys.command_for(event) else return false)
     true
   })
 
@@ -44,14 +44,14 @@ pub fn show(edit desk: Desk, edit easel: Easel, support: ColorSupport) {
   if desk.has_quit { ui.quit() }
 }
 
-fn show_bath(edit app: App, edit easel: Easel, paints: Paints) {
+fn show_bath(edit desk: Desk, edit easel: Easel, paints: Paints) {
   ui.with_size((columns, rows) => {
     // A tiny window may have no room for the bath at all.
-    app.resize(Cells.of(columns) else return, Cells.of(rows) else return)
-    keep_painted(edit easel, app.tray.sheet.moves, app.viewport)
+    desk.resize(Cells.of(columns) else return, Cells.of(rows) else return)
+    keep_painted(edit easel, desk.app.tray.sheet.moves, desk.app.viewport)
     ui.canvas((edit frame) => {
       if easel.picture is some(picture) { draw_bath(edit frame, picture, paints) }
-      draw_tool(edit frame, app, easel)
+      draw_tool(edit frame, desk.app, easel)
     })
   })
 }

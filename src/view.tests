@@ -250,9 +250,9 @@ test "each half of each cell on the screen has the color of the ink at its place
   kinds: List<Kind>,
 ) {
   moves = any_moves(kinds.first_items(8), 3000)
+  sheet_file.save("a.marble", Sheet { palette, moves }, none)
   var window = Window {}
-  _ = window.press("b")
-  window.desk.app.lay_out(Sheet { palette, moves })
+  _ = window.press("bo\rd")
   window.session.resize((30, 11))
   _ = window.press("")
 
