@@ -51,9 +51,10 @@ pub type App {
   // True from picking an ink until it's dropped.
   is_ink_fresh: Bool = false,
   // How often the bath has been cleared. Undo doesn't lower it, so no two sheets get one number.
-  clearings: Int = 0,
+  pub readonly clearings: Int = 0,
   rng: random.Rng,
 }
+  claim @clearings >= 0 and @tray.has_no_sheet_after(@clearings)
   claim if @tool is :needle(true) {
     @tray.steps.last() is some(:make(:pull(path))) and path.last() == @cursor
   }
@@ -73,7 +74,7 @@ spec fn App.is_fitted(self) -> Bool {
 
 // Puts a saved sheet in the tray, in place of what was there.
 pub fn App.lay_out(edit self, sheet: Sheet) {
-  claim @tray.sheet == sheet and @is_fitted()
+  claim @tray.sheet == sheet and @is_fitted() and @clearings == old @clearings
 
   (@tray, @tool) = (Tray.holding(sheet), :dropper)
   @resize(@viewport.columns, @viewport.rows)
@@ -160,6 +161,14 @@ pub fn App.obey(edit self, command: Command) {
       and is_step_for(old self, command, step)
   }
 
+  // Clearing starts a sheet whose number is new, and other work stays on the same sheet.
+  claim @clearings >= old @clearings
+  claim if command is :clear and not is_idle(old self, command) {
+    @tray.sheet_number() > old @clearings
+  } else {
+    command is :undo | :redo or @tray.sheet_number() == (old @tray).sheet_number()
+  }
+
   @notice.clear()
 
   // These leave the needle no pull to carry on.
@@ -188,6 +197,7 @@ pub fn App.obey(edit self, command: Command) {
 }
 
 fn App.go(edit self, direction: Direction, pace: Pace) {
+  claim @clearings == old @clearings
   claim if (old @tool) is :needle(_) {
     @tool is :needle(_) and @steps_before_pull() == (old self).steps_before_pull()
   } else {

@@ -28,6 +28,8 @@ pub type Desk {
   // This waits until the sheet has been saved or given up.
   departure: Departure? = none,
 }
+  claim if @home is some(home) { home.sheet_number <= @app.clearings }
+
   // The sheet is only left if it has no unsaved work, or once it has been saved.
   claim every pub method except [obey, discard] {
     stays_with_sheet(old self, self)
@@ -67,7 +69,11 @@ spec fn was_saved(sheet: Sheet) -> Bool {
 pub fn Desk.new(take app: App) -> Desk { Desk { app } }
 
 pub fn Desk.obey(edit self, command: Command) {
-  claim @has_quit == old @has_quit
+  claim @has_quit == old @has_quit and App.obey(command: command) called
+
+  // The sheet that a clearing starts has no file, and working on it doesn't give it one.
+  claim if command is :clear and not (old @app.tray.sheet.moves).is_empty() { @path() is none }
+  claim if command is not :undo | :redo and (old self).path() is none { @path() is none }
 
   @app.obey(command)
 }

@@ -23,6 +23,13 @@ spec fn palette_after(steps: [Step]) -> Palette {
   if last is :recolor(palette) { palette } else { palette_after(steps[..steps.size - 1]) }
 }
 
+spec fn sheet_number_after(steps: [Step]) -> Int {
+  claim result == 0 or steps.has(:clear(result))
+
+  last = steps.last() else return 0
+  if last is :clear(number) { number } else { sheet_number_after(steps[..steps.size - 1]) }
+}
+
 fn replay(steps: [Step]) -> Sheet {
   claim result.moves == moves_after(steps) and result.palette == palette_after(steps)
 
@@ -50,7 +57,7 @@ pub fn Tray.new() -> Tray { Tray { sheet: replay([]), steps: [], undone: [] } }
 
 // Returns a tray that holds this sheet, whose moves can be undone one by one.
 pub fn Tray.holding(sheet: Sheet) -> Tray {
-  claim result.sheet == sheet
+  claim result.sheet == sheet and result.has_no_sheet_after(0)
 
   var steps: List<Step> = [:recolor(sheet.palette)]
   for move in sheet.moves { steps.push(:make(move)) }
@@ -60,11 +67,25 @@ pub fn Tray.holding(sheet: Sheet) -> Tray {
 
 // Returns which sheet is in the tray. It's 0 until the bath is cleared.
 pub fn Tray.sheet_number(self) -> Int {
-  for step in reverse @steps {
+  claim result == sheet_number_after(@steps)
+
+  for at, step in reverse @steps {
+    invariant sheet_number_after(@steps[..at]) == sheet_number_after(@steps)
+
     if step is :clear(number) { return number }
   }
 
   0
+}
+
+// Returns whether undo and redo can only reach sheets that have this number or a lower one.
+pub spec fn Tray.has_no_sheet_after(self, newest: Int) -> Bool {
+  (every step in @steps {
+    if step is :clear(number) { number <= newest }
+  })
+    and (every step in @undone {
+      if step is :clear(number) { number <= newest }
+    })
 }
 
 pub fn Tray.perform(edit self, take step: Step) {
