@@ -1,4 +1,5 @@
 // These tests type into the view, and read the screen.
+import io
 import system { FakeDisk }
 import ./flow { Point }
 import ./samples { Kind, any_moves }
@@ -272,4 +273,25 @@ test "each half of each cell on the screen has the color of the ink at its place
 
   expected.put(15, 4, "+", tool_style)
   expect window.frame(:true_color).runs()[..9] == expected.runs()
+}
+
+test "a sheet that was given up for one that can't be opened stays in the tray, still unsaved" {
+  _ = screen_after(" sa\r")
+  var window = Window {}
+  _ = window.press("  o\r")
+  if each(true, false) { Fs.files["a.marble"] = copy "milk".bytes } else { io.remove("a.marble") }
+
+  screen = window.press("d")
+  expect screen.contains("Can't open") or screen.contains("isn't a marbled sheet")
+  expect window.desk.app.tray.sheet.moves.size == 2 and window.press("q").contains("isn't saved")
+}
+
+test "a file that can't be replaced keeps its sheet, and the quit is called off" {
+  _ = screen_after(" sa\r")
+  Fs.free_bytes = 0
+  expect not quits_after("  qsa\ry") and sheet_file.load("a.marble").moves.size == 1
+}
+
+test "pasted text and keys with Ctrl don't marble" {
+  expect screen_after(" \x1b[200~ xu qd\x1b[201~\x18\x15\x1b[5~") == screen_after(" ")
 }
