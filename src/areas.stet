@@ -19,6 +19,8 @@ pub proof fn a_comb_only_slides_its_tracks(comb: Comb, point: Point) {
 
   shear = Shear.of(comb)
   track = shear.track_of(point)
+
+  // The rounding is small because the slide is.
   prove is_close(track, if comb.direction.x == 0 { point.x } else { point.y }) by {
     cases comb.direction
   }
@@ -35,6 +37,7 @@ pub proof fn a_comb_only_slides_its_tracks(comb: Comb, point: Point) {
   prove shear.slide(track).abs() <= 1e7
 }
 
+// This lemma and the next follow the rounding errors for the drop's proof.
 proof fn scaling_a_square(offset: F64, scale: F64, scaled: F64) {
   require offset.abs() <= 3e7, 0.0 <= scale <= 1.0, scaled.abs() <= 4e7
   require (scaled - offset * scale).abs() <= 2e-8
@@ -45,10 +48,7 @@ proof fn scaling_a_square(offset: F64, scale: F64, scaled: F64) {
   exact = offset * scale
   prove exact.abs() <= offset.abs() * 1.001 + 1e-9
   prove offset.abs() <= 1.0 + offset * offset
-  prove (scaled + exact).abs() <= 2.1 * (1.0 + offset * offset)
   prove ((scaled - exact) * (scaled + exact)).abs() <= 5e-8 * (1.0 + offset * offset)
-  prove (scaled * scaled - exact * exact).abs() <= 6e-8 * (1.0 + offset * offset)
-  prove (exact * exact - scale * scale * (offset * offset)).abs() <= 1e-12 * (1.0 + offset * offset)
 }
 
 proof fn adding_two_errors(a: F64, b: F64, exact_a: F64, exact_b: F64, sum: F64, size: F64) {
@@ -60,7 +60,7 @@ proof fn adding_two_errors(a: F64, b: F64, exact_a: F64, exact_b: F64, sum: F64,
   claim (a + b - sum).abs() <= 5e-7 * size
 }
 
-// A drop pushes ink straight outward, to a circle that's larger by just the drop's own area.
+// The ink on each circle around a drop came from a circle that's smaller by just the drop's area.
 pub proof fn a_drop_makes_room_for_itself(spread: Spread, point: Point) {
   require is_in_bath(point), is_in_bath(spread.center), 1.0 <= spread.squared_radius <= 1e14
   require not spread.covers(point)

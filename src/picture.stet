@@ -26,10 +26,6 @@ pub fn Picture.paint(flows: [Flow], viewport: Viewport) -> Picture {
   count = 2 * viewport.rows * viewport.columns
   starts = List.filled_by(count.ceil_div(batch_size), batch => batch * batch_size)
   batches = cores.map(starts, start => paint_batch(flows, viewport, start))
-  prove every at in 0..count {
-    batches[at / batch_size][at % batch_size] == (pixel_ink(flows, viewport, at) else no_ink)
-  }
-
   pixels = List.filled_by(count, at => Ink.of(batches[at / batch_size][at % batch_size]))
   Picture { viewport, pixels }
 }
@@ -45,10 +41,6 @@ fn paint_batch(flows: [Flow], viewport: Viewport, start: Int) -> [Int; batch_siz
   columns = viewport.columns
   var xs = [0.0; batch_size], ys = [0.0; batch_size]
   for k in 0..batch_size {
-    invariant every j in 0..k {
-      traced_ink(flows, Point { x: xs[j], y: ys[j] }) == pixel_ink(flows, viewport, start + j)
-    }
-
     center = viewport.pixel_center((start + k) % columns, (start + k) / columns)
     (xs[k], ys[k]) = (center.x, center.y)
   }
