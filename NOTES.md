@@ -5,6 +5,9 @@
   design is scaled and never stretched, and the spare room shows more of the bath. The view zooms
   out as far as it must to hold every drop's center and every needle's path, but ink that has spread
   past those can be out of sight in a window of another shape.
+- Rule 7 doesn't say whether `x` and `u` count as saying so. Here they do. Quitting after an unsaved
+  sheet was cleared doesn't ask, though undo could have brought it back. And a saved sheet that's
+  undone to bare water is still the same sheet, so `s` saves new work over it without asking.
 
 ## Rules that must always hold
 1. Inks never blend. Each spot of the bath shows one ink that I dropped, or bare water.
@@ -28,8 +31,11 @@
 - A new step after an undo discards what could have been redone.
 - A change of palette recolors the whole sheet, and is saved with it.
 - `.marble` is added to a typed name, which can't contain a `/`.
-- Clearing the bath starts a new sheet, so `s` then asks for a name.
+- Clearing the bath starts a new sheet, so `s` then asks for a name. Only the sheet that was last
+  opened or saved has a file, and it has it again if undo or redo returns to it. In an empty bath,
+  `x` does nothing.
 - A save asks first if the file holds anything but the sheet that this tray last opened or saved there.
 - Quitting or opening asks first if the sheet is unsaved. An empty bath has nothing to save.
+  A saved sheet still counts as saved if something else later changes or removes its file.
 - After Ctrl-C, a signal or a closed terminal, an unsaved sheet is kept as `rescued-N.marble` in the
   working folder. If that fails, its JSON is printed.
