@@ -22,7 +22,10 @@ data Options {
 
 Options is cli.Cli { file as "FILE" }
 
-claim never uses files except [files.read, Desk.save_to, Desk.save_over, sheet_file.rescue]
+// Files are only written by the three functions whose claims say what they write, and a plain save
+// only by the desk, whose claims say what it may replace.
+claim never uses files except [files.read, sheet_file.save, sheet_file.save_over, sheet_file.rescue]
+claim never uses sheet_file.save except [Desk.save_to]
 
 // Only these two questions can lead to losing anything, and each has a claim that it takes a yes.
 claim never uses Desk.discard except [dialogs.offer_to_save]
