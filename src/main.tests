@@ -1,7 +1,8 @@
 // These tests run the real main on a fake terminal. Time is simulated, so waiting takes no time.
 import sockets { FakeSignals }
 import system { FakeDisk, FakeEnv, FakeLog, FakeStdin, FakeStdout }
-import unix { FakeTerminal }
+import tasks
+import unix { FakeTerminal, SignalKind }
 import ./sheet_file
 
 with Env = FakeEnv.new(),
@@ -79,4 +80,33 @@ test "a sheet that can't be kept is printed" {
   Fs.free_bytes = 0
   Stdin.after(1s, " \x03")
   expect main() == 130 and Stdout.out.contains(`"radius":1250`)
+}
+
+// A terminal that takes this long over each frame. It stands in for a slow painting too, since
+// computing takes no simulated time.
+type SlowStdout { delay: Duration }
+
+SlowStdout is Stdout {
+  fn write(self, _data: [u8]) {}
+  fn flush(self) -> Stdout.flush { :done }
+
+  fn write_unbuffered(self, _data: [u8], _more_ms: Int) -> Stdout.write_unbuffered {
+    _ = tasks.uncanceled(forever, () => tasks.sleep(@delay))
+    :done
+  }
+}
+
+// The simulator's clock jumps by years if a fake signal is more than a day away.
+type Seconds = Int where 0 <= it <= 3600
+
+test "any signal keeps the unsaved sheet, however slowly the screen closes" (seconds: Seconds) {
+  run_as_written()
+  delay = 1s * seconds
+  signal = each(SignalKind.term, :hup, :int, :quit)
+  Stdin.after(1s, "  ")
+
+  // This comes halfway through a frame, once the drops have fallen.
+  Signals.after(2s + 2 * delay + delay / 2, signal)
+  _ = with Stdout = SlowStdout { delay } { main() }
+  expect sheet_file.load("rescued-1.marble").moves.size == 2 and Signals.exit_signal == signal
 }
