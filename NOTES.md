@@ -38,4 +38,5 @@
 - Quitting or opening asks first if the sheet is unsaved. An empty bath has nothing to save.
   A saved sheet still counts as saved if something else later changes or removes its file.
 - After Ctrl-C, a signal or a closed terminal, an unsaved sheet is kept as `rescued-N.marble` in the
-  working folder. If that fails, its JSON is printed.
+  working folder. If that fails, its JSON is printed. A signal waits for the screen to close, however
+  long a painting or the terminal takes.

@@ -31,8 +31,9 @@ claim never uses sheet_file.save except [Desk.save_to]
 claim never uses Desk.discard except [dialogs.offer_to_save]
 claim never uses sheet_file.save_over except [dialogs.confirm_replacing]
 
-// How long the program has to finish after a signal such as SIGTERM.
-const time_to_stop = 5s
+// How long the screen has to close after a signal such as SIGTERM. Unsaved work is only kept after
+// that, and neither a painting nor a slow terminal has a limit.
+const time_to_stop = forever
 
 type State { desk: Desk, easel: Easel }
 
