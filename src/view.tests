@@ -295,3 +295,15 @@ test "a file that can't be replaced keeps its sheet, and the quit is called off"
 test "pasted text and keys with Ctrl don't marble" {
   expect screen_after(" \x1b[200~ xu qd\x1b[201~\x18\x15\x1b[5~") == screen_after(" ")
 }
+
+test "a held undo isn't painted key by key, even if each undo changes the zoom" {
+  var window = Window { session: ui.Session.new((200, 12)) }
+  _ = window.press("LLL L L ")
+  window.session.resize((40, 12))
+  _ = window.press("")
+  before = copy window.easel.picture
+
+  window.session.send_keys("uu")
+  _ = window.screen_in(0s)
+  expect window.easel.picture == before and before?.viewport != window.desk.app.viewport
+}
