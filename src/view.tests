@@ -1,5 +1,6 @@
 // These tests type into the view, and read the screen.
 import io
+import sim
 import system { FakeDisk }
 import ./flow { Point }
 import ./samples { Kind, any_moves }
@@ -306,4 +307,22 @@ test "a held undo isn't painted key by key, even if each undo changes the zoom" 
   window.session.send_keys("uu")
   _ = window.screen_in(0s)
   expect window.easel.picture == before and before?.viewport != window.desk.app.viewport
+}
+
+test "no key waits for a painting, and the picture catches up once the keys stop" (kind: Kind) {
+  // These moves are far enough apart for many of them to change the zoom.
+  moves = any_moves([kind, :drop, kind, :pull], 30_000)
+  sheet_file.save("a.marble", Sheet { palette: :tulip, moves }, none)
+  var window = Window { session: ui.Session.new((30, 11)) }
+  _ = window.press("o\r")
+  before = copy window.easel.picture
+  for _ in 0..30 {
+    keys = sim.one_of([" ", "b", "H", "J", "n", "c", "p", "u", "uu", "r", "x", "o\rd"])
+    window.session.send_keys(keys)
+    _ = window.screen_in(0s)
+    expect window.easel.picture == before
+  }
+
+  _ = window.press("")
+  expect window.easel.is_finished(window.desk.app.tray.sheet.moves, window.desk.app.viewport)
 }
