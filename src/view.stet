@@ -57,9 +57,14 @@ fn show_bath(edit desk: Desk, edit easel: Easel, paints: Paints) {
 }
 
 // Painting follows a timer and not the keys, so that a held key can't queue up work on a sheet with
-// a long history. Only a new size is painted at once.
+// a long history. Only a new size of window is painted at once. A new zoom isn't, since a key can
+// change that.
 fn keep_painted(edit easel: Easel, moves: [Move], viewport: Viewport) {
-  if easel.picture?.viewport != viewport { easel.repaint(moves, viewport, ui.elapsed()) }
+  shown = easel.picture?.viewport
+  if shown?.columns != viewport.columns or shown?.rows != viewport.rows {
+    easel.repaint(moves, viewport, ui.elapsed())
+  }
+
   if not easel.is_finished(moves, viewport) and ui.every("frame", frame_time) {
     easel.repaint(moves, viewport, ui.elapsed())
   }
