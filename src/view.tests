@@ -326,3 +326,9 @@ test "no key waits for a painting, and the picture catches up once the keys stop
   _ = window.press("")
   expect window.easel.is_finished(window.desk.app.tray.sheet.moves, window.desk.app.viewport)
 }
+
+test "a reopened sheet that's undone to bare water keeps its palette, and has no more to undo" {
+  _ = screen_after("pp sa\r")
+  screen = screen_after("o\ruu")
+  expect screen.contains("tulip") and screen.contains("nothing to undo")
+}
