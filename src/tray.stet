@@ -180,3 +180,13 @@ pub fn redo_takes_back_an_undo(before: Tray) -> Bool {
   if tray.undo() { _ = tray.redo() }
   tray == before
 }
+
+// Each undo takes the last move off a reopened sheet, and changes nothing else.
+pub fn undo_only_takes_moves_off_a_reopened_sheet(sheet: Sheet, undos: Size) -> Bool {
+  claim result
+
+  var tray = Tray.holding(sheet)
+  for _ in 0..undos { _ = tray.undo() }
+  tray.sheet.palette == sheet.palette
+    and tray.sheet.moves == sheet.moves[..max(sheet.moves.size - undos, 0)]
+}
