@@ -118,8 +118,8 @@ fn Marbler.open(edit self, edit folder: Folder) {
   @sheet = folder[name]
   @filed = Filed { name, sheet: @sheet, label: @newest_label }
 
-  // Its palette and each of its moves can be undone.
-  @at = @sheet.moves.size + 1
+  // Each of its moves can be undone.
+  @at = @sheet.moves.size
   @labels = List.filled(@at + 1, @newest_label)
 }
 

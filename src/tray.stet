@@ -18,9 +18,9 @@ spec fn moves_after(steps: [Step]) -> [Move] {
   }
 }
 
-spec fn palette_after(steps: [Step]) -> Palette {
-  last = steps.last() else return :istanbul
-  if last is :recolor(palette) { palette } else { palette_after(steps[..steps.size - 1]) }
+spec fn palette_after(first: Palette, steps: [Step]) -> Palette {
+  last = steps.last() else return first
+  if last is :recolor(palette) { palette } else { palette_after(first, steps[..steps.size - 1]) }
 }
 
 spec fn sheet_number_after(steps: [Step]) -> Int {
@@ -30,10 +30,10 @@ spec fn sheet_number_after(steps: [Step]) -> Int {
   if last is :clear(number) { number } else { sheet_number_after(steps[..steps.size - 1]) }
 }
 
-fn replay(steps: [Step]) -> Sheet {
-  claim result.moves == moves_after(steps) and result.palette == palette_after(steps)
+fn replay(first_palette: Palette, steps: [Step]) -> Sheet {
+  claim result.moves == moves_after(steps) and result.palette == palette_after(first_palette, steps)
 
-  var sheet = Sheet.blank()
+  var sheet = Sheet { palette: first_palette, moves: [] }
   for step in steps {
     match step {
       :make(move) => sheet.moves.push(move)
@@ -48,21 +48,27 @@ fn replay(steps: [Step]) -> Sheet {
 // `undone` has the steps that can be redone, with the next one last.
 pub type Tray {
   pub readonly sheet: Sheet,
+  // The palette from before any step.
+  pub readonly first_palette: Palette,
   pub readonly steps: List<Step>,
   pub readonly undone: List<Step>,
 }
-  claim @sheet == replay(@steps)
+  claim @sheet == replay(@first_palette, @steps)
 
-pub fn Tray.new() -> Tray { Tray { sheet: replay([]), steps: [], undone: [] } }
+pub fn Tray.new() -> Tray { Tray.holding(Sheet.blank()) }
+
+spec fn Tray.has_only_moves(self) -> Bool {
+  every step in @steps { step is :make(_) }
+}
 
 // Returns a tray that holds this sheet, whose moves can be undone one by one.
 pub fn Tray.holding(sheet: Sheet) -> Tray {
-  claim result.sheet == sheet and result.has_no_sheet_after(0)
+  claim result.sheet == sheet and result.has_no_sheet_after(0) and result.has_only_moves()
 
-  var steps: List<Step> = [:recolor(sheet.palette)]
+  var steps = List<Step>()
   for move in sheet.moves { steps.push(:make(move)) }
 
-  Tray { sheet: replay(steps), steps, undone: [] }
+  Tray { sheet, first_palette: sheet.palette, steps, undone: [] }
 }
 
 // Returns which sheet is in the tray. It's 0 until the bath is cleared.
@@ -100,7 +106,7 @@ pub fn Tray.perform(edit self, take step: Step) {
 
   @steps.push(step)
   @undone.clear()
-  @sheet = replay(@steps)
+  @sheet = replay(@first_palette, @steps)
 }
 
 // Carries the last step on to another spot, so that one undo takes back a whole pull. Returns false
@@ -121,7 +127,7 @@ pub fn Tray.extend_pull(edit self, to: Spot) -> Bool {
   some(:make(:pull(path))) = @steps.last() else return false
   @steps[@steps.size - 1] = :make(:pull(path + [to]))
   @undone.clear()
-  @sheet = replay(@steps)
+  @sheet = replay(@first_palette, @steps)
   true
 }
 
@@ -132,7 +138,7 @@ pub fn Tray.undo(edit self) -> Bool {
   claim if (old @steps).last() is some(step) { @undone == old @undone + [step] }
 
   @undone.push(@steps.pop() else return false)
-  @sheet = replay(@steps)
+  @sheet = replay(@first_palette, @steps)
   true
 }
 
@@ -146,7 +152,7 @@ pub fn Tray.redo(edit self) -> Bool {
   }
 
   @steps.push(@undone.pop() else return false)
-  @sheet = replay(@steps)
+  @sheet = replay(@first_palette, @steps)
   true
 }
 
@@ -186,7 +192,13 @@ pub fn undo_only_takes_moves_off_a_reopened_sheet(sheet: Sheet, undos: Size) -> 
   claim result
 
   var tray = Tray.holding(sheet)
-  for _ in 0..undos { _ = tray.undo() }
+  for count in 0..undos {
+    invariant tray.has_only_moves() and tray.sheet.palette == sheet.palette
+    invariant tray.sheet.moves == sheet.moves[..max(sheet.moves.size - count, 0)]
+
+    _ = tray.undo()
+  }
+
   tray.sheet.palette == sheet.palette
     and tray.sheet.moves == sheet.moves[..max(sheet.moves.size - undos, 0)]
 }
