@@ -332,3 +332,8 @@ test "a reopened sheet that's undone to bare water keeps its palette, and has no
   screen = screen_after("o\ruu")
   expect screen.contains("tulip") and screen.contains("nothing to undo")
 }
+
+test "an offer to bring the cleared sheet back doesn't outlast opening another" {
+  _ = screen_after(" sa\r")
+  expect screen_after("bx").contains("Press u") and not screen_after("bxo\r").contains("Press u")
+}
