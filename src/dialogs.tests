@@ -25,6 +25,8 @@ type Marbler {
   at: Size = 0,
   newest_label: Int = 0,
   filed: Filed? = none,
+  // How the notice about the last action should begin, if there's to be one.
+  notice: Text? = none,
 }
 
 fn Marbler.sheet_in_tray(self) -> Sheet { @window.desk.app.tray.sheet }
@@ -85,10 +87,12 @@ fn Marbler.save_in(edit self, edit folder: Folder, name: Str, expected: Sheet?) 
 
   if Fs.write_errors_one_in == 1 and folder.get(name) != @sheet {
     expect @screen.contains("Not saved")
+    @notice = "Not saved"
     return false
   }
 
   folder[name] = @sheet
+  @notice = "Saved ./{name}"
   @filed = Filed { name, sheet: @sheet, label: @labels[@at] }
   true
 }
@@ -107,7 +111,11 @@ fn Marbler.has_unsaved_work(self) -> Bool {
 }
 
 fn Marbler.open(edit self, edit folder: Folder) {
-  if folder.is_empty() { return }
+  if folder.is_empty() {
+    @notice = "There are no saved sheets"
+    return
+  }
+
   names = folder.keys().sorted()
   position = Sim.below(names.size)
   @press("\x1b[B".repeat(position))
@@ -125,6 +133,13 @@ fn Marbler.open(edit self, edit folder: Folder) {
 
 fn Marbler.act(edit self, edit folder: Folder, key: Char) {
   @press("{key}")
+  @notice = match key {
+    'x' if not @sheet.moves.is_empty() => "The bath is clear"
+    'u' if @at == 0 => "There's nothing to undo"
+    'r' if @at == @labels.size - 1 => "There's nothing to redo"
+    else => none
+  }
+
   match key {
     ' ' | 'p' => @note_step(@labels[@at])
     'x' => if not @sheet.moves.is_empty() {
@@ -138,7 +153,10 @@ fn Marbler.act(edit self, edit folder: Folder, key: Char) {
     'o' => @open(edit folder)
     'q' => {
       expect @leave(edit folder) == @window.session.has_quit()
-      if @window.session.has_quit() { self = Marbler {} }
+      if @window.session.has_quit() {
+        self = Marbler {}
+        @press("")
+      }
     }
     else => panic("the model doesn't know {key}")
   }
@@ -149,6 +167,9 @@ fn Marbler.act(edit self, edit folder: Folder, key: Char) {
   expect @sheet_in_tray() == @sheet and not @window.session.has_quit()
   expect @window.desk.dialog is none and @window.desk.has_unsaved_work() == @has_unsaved_work()
   expect_on_disk(folder)
+
+  // The last row is about this action, or else it has the keys.
+  expect @screen.trim_end().lines().last() is some(row) and row.starts_with(@notice else "←↑↓→")
 }
 
 test "no work is lost and no sheet is saved over without a yes, whatever two marblers do" (
