@@ -40,3 +40,4 @@
 - After Ctrl-C, a signal or a closed terminal, an unsaved sheet is kept as `rescued-N.marble` in the
   working folder. If that fails, its JSON is printed. A signal waits for the screen to close, however
   long a painting or the terminal takes.
+- A message in the last row lasts until the next command, or the next key in a dialog.

@@ -45,7 +45,7 @@ pub type App {
   pub readonly tool: Tool = :dropper,
   pub readonly drop_size: ToolSize = 2,
   pub readonly comb_size: ToolSize = 3,
-  // What to tell the marbler, until the next command.
+  // What to tell the marbler, until the next command or key in a dialog.
   pub notice: Text = "",
   picked_ink: Ink = 0,
   // True from picking an ink until it's dropped.

@@ -174,6 +174,8 @@ pub fn Desk.offer_sheets(edit self) {
 
 pub fn Desk.put_up(edit self, take dialog: Dialog) { @dialog = dialog }
 
+pub fn Desk.clear_notice(edit self) { @app.notice.clear() }
+
 // Closes the dialog, and stays with this sheet.
 pub fn Desk.go_back(edit self) { (@dialog, @departure) = (none, none) }
 

@@ -6,7 +6,15 @@ import ./keys
 import ./sheet_file
 
 pub fn show(edit desk: Desk) {
-  match copy desk.dialog else return {
+  dialog = copy desk.dialog else return
+
+  // A key in a dialog ends the last notice, as a command does.
+  ui.intercept_keys(_ => {
+    desk.clear_notice()
+    false
+  })
+
+  match dialog {
     :name(typed) => ask_for_name(edit desk, typed)
     :replace(path) => confirm_replacing(edit desk, path)
     :choose(names, selected) => choose_sheet(edit desk, names, selected)
