@@ -40,6 +40,11 @@ pub type Desk {
   // A sheet only counts as saved if it was really written to its file, or read from it.
   claim every pub method { @home == old @home or is_true_to_disk(@home) }
 
+  // A file is only ever given to the sheet that's in the tray, and not to one that undo can reach.
+  claim every pub method {
+    @home == old @home or @home?.sheet_number == @app.tray.sheet_number()
+  }
+
   // A save writes the sheet that's in the tray. Without asking, it can only replace what this same
   // sheet was when it was last opened or saved there.
   claim every pub method {
@@ -85,7 +90,7 @@ pub fn Desk.start_on(edit self, path: Path) {
   proved require not @has_unsaved_work()
 
   @load(path) catch io.Error { reason: :missing, .. } {
-    @home = Home { path, held: none, sheet_number: 0 }
+    @home = Home { path, held: none, sheet_number: @app.tray.sheet_number() }
   }
 }
 
@@ -98,7 +103,7 @@ fn Desk.load(edit self, path: Path) {
 
   sheet = sheet_file.load(path)
   @app.lay_out(sheet)
-  @home = Home { path, held: sheet, sheet_number: 0 }
+  @home = Home { path, held: sheet, sheet_number: @app.tray.sheet_number() }
 }
 
 // Returns the file of the sheet that's in the tray. Clearing the bath starts another sheet, which
@@ -109,6 +114,11 @@ pub fn Desk.path(self) -> Path? {
 }
 
 pub fn Desk.has_unsaved_work(self) -> Bool {
+  // Ink only goes without a question if its file was seen to hold this very sheet.
+  claim if not result and not @app.tray.sheet.moves.is_empty() {
+    @home is some(Home { held: some(sheet), .. }) and sheet == @app.tray.sheet
+  }
+
   not @app.tray.sheet.moves.is_empty() and @home?.held != @app.tray.sheet
 }
 
