@@ -8,6 +8,15 @@
 - Rule 7 doesn't say whether `x` and `u` count as saying so. Here they do. Quitting after an unsaved
   sheet was cleared doesn't ask, though undo could have brought it back. And a saved sheet that's
   undone to bare water is still the same sheet, so `s` saves new work over it without asking.
+- Should quitting look at the file again? Here a saved sheet still counts as saved if something else
+  later changes or removes its file, so `q` can drop the only copy without asking.
+- Where should an interrupted sheet go if the working folder can't be written? Here it's printed,
+  which loses it if the terminal was closed. It could go beside its own file, or in the home folder.
+- "Crisp after many combings" is taken to mean that inks are never averaged. At 80 by 24, about ten
+  crosswise passes thin most bands to specks. A gentler comb would put that off, but would change how
+  every saved sheet looks.
+- Should a name on the command line get `.marble`, as a typed one does? Here it's taken as it is, so
+  `heart` starts a clear bath beside heart.marble, and saves a file that `o` doesn't list.
 
 ## Rules that must always hold
 1. Inks never blend. Each spot of the bath shows one ink that I dropped, or bare water.
@@ -27,16 +36,17 @@
   run midway between those tracks, so that back and forth doesn't cancel out.
 - One undo takes back a whole pull of the needle, from where it went in, or a whole flick of the
   brush. Clearing and a change of palette can be undone too, and so can a reopened sheet's moves.
+  Opening a sheet can't be.
 - Any other change to the sheet lifts the needle. A drop or the brush also puts the comb down.
 - A new step after an undo discards what could have been redone.
 - A change of palette recolors the whole sheet, and is saved with it.
 - `.marble` is added to a typed name, which can't contain a `/`.
+- A link that leads out of the working folder can't be opened or saved to. Name its target instead.
 - Clearing the bath starts a new sheet, so `s` then asks for a name. Only the sheet that was last
   opened or saved has a file, and it has it again if undo or redo returns to it. In an empty bath,
   `x` does nothing.
 - A save asks first if the file holds anything but the sheet that this tray last opened or saved there.
 - Quitting or opening asks first if the sheet is unsaved. An empty bath has nothing to save.
-  A saved sheet still counts as saved if something else later changes or removes its file.
 - After Ctrl-C, a signal or a closed terminal, an unsaved sheet is kept as `rescued-N.marble` in the
   working folder. If that fails, its JSON is printed. A signal waits for the screen to close, however
   long a painting or the terminal takes.
