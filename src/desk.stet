@@ -100,6 +100,7 @@ fn Desk.load(edit self, path: Path) {
   }
 
   claim if succeeds { not @has_unsaved_work() } else { identical(self, old self) }
+  claim if succeeds { @home?.sheet_number == @app.tray.sheet_number() }
 
   sheet = sheet_file.load(path)
   @app.lay_out(sheet)
@@ -164,6 +165,8 @@ fn Desk.report_unsaved(edit self, problem: io.Error) {
 }
 
 fn Desk.note_saved(edit self, path: Path) {
+  claim @home?.sheet_number == @app.tray.sheet_number()
+
   @home = Home { path, held: @app.tray.sheet, sheet_number: @app.tray.sheet_number() }
   @app.notice = "Saved {path.display()}"
   @depart()
