@@ -69,6 +69,14 @@ test "Ctrl-C and a hangup each keep the unsaved sheet, in a file of its own" {
   expect sheet_file.load("rescued-2.marble").moves.size == 2
 }
 
+test "a hangup at the question about clearing keeps the sheet" {
+  run_as_written()
+  Stdin.after(1s, "   x")
+  Signals.after(2s, :hup)
+  _ = main()
+  expect sheet_file.load("rescued-1.marble").moves.size == 3
+}
+
 test "a sheet that was discarded isn't kept" {
   run_as_written()
   Stdin.after(1s, " qd")

@@ -1,0 +1,50 @@
+// These tests type into the view, and check which questions are asked and what each file holds.
+import system { FakeDisk }
+import ./window { Window }
+
+with Fs, Disk, FileInfo, FileControl = FakeDisk.new()
+
+const escape = "\x1b"
+const unsaved_question = "This sheet isn't saved"
+const name_question = "Save the sheet as"
+
+fn moves_in(path: Path) -> Int { sheet_file.load(path).moves.size }
+
+fn moves_in_tray(window: Window) -> Int { window.desk.app.tray.sheet.moves.size }
+
+test "x asks before it clears an unsaved sheet, and undo brings back one that was discarded" {
+  var window = Window {}
+  before = window.press("bbcjk")
+  expect window.press("x").contains(unsaved_question)
+  expect window.press(escape) == before and window.desk.app.tool is :comb
+  expect window.press("xd").contains("The bath is clear") and moves_in_tray(window) == 0
+  expect window.press("u") == before and moves_in_tray(window) == 4
+  expect not window.press("r").contains(unsaved_question) and moves_in_tray(window) == 0
+  expect window.press("uq").contains(unsaved_question)
+}
+
+test "a sheet that's saved on the way to a clearing has its file, and the clear bath has none" {
+  var window = Window {}
+  _ = window.press("   xsrings\r")
+  expect moves_in("rings.marble") == 3 and moves_in_tray(window) == 0
+  expect window.press("s").contains(name_question)
+  _ = window.press(escape)
+  expect window.press("u").contains("istanbul  rings.marble") and moves_in_tray(window) == 3
+  expect window.press("x").contains("The bath is clear") and moves_in_tray(window) == 0
+}
+
+test "a clearing is called off for good if its save fails, or is backed out of" {
+  var window = Window {}
+  Fs.free_bytes = 0
+  _ = window.press("   xs" + each("a\r", escape))
+  expect moves_in_tray(window) == 3 and window.desk.dialog is none
+
+  Fs.free_bytes = 1_000_000
+  expect window.press("sa\r").contains("Saved") and moves_in_tray(window) == 3
+}
+
+test "a pull of the needle carries on after a clearing was called off" {
+  var window = Window {}
+  _ = window.press(" njx{escape}")
+  expect window.press("j").contains("▼") and moves_in_tray(window) == 2
+}
