@@ -76,6 +76,11 @@ pub fn Desk.new(take app: App) -> Desk { Desk { app } }
 pub fn Desk.obey(edit self, command: Command) {
   claim @has_quit == old @has_quit and App.obey(command: command) called
 
+  // Only undo and redo can take unsaved work out of the bath.
+  claim if command is not :undo | :redo and (old self).has_unsaved_work() {
+    @app.tray.sheet.moves.size >= (old @app.tray.sheet.moves).size
+  }
+
   // The sheet that a clearing starts has no file, and working on it doesn't give it one.
   claim if command is :clear and not (old @app.tray.sheet.moves).is_empty() { @path() is none }
   claim if command is not :undo | :redo and (old self).path() is none { @path() is none }

@@ -134,7 +134,6 @@ fn Marbler.open(edit self, edit folder: Folder) {
 fn Marbler.act(edit self, edit folder: Folder, key: Char) {
   @press("{key}")
   @notice = match key {
-    'x' if not @sheet.moves.is_empty() => "The bath is clear"
     'u' if @at == 0 => "There's nothing to undo"
     'r' if @at == @labels.size - 1 => "There's nothing to redo"
     else => none
@@ -142,7 +141,9 @@ fn Marbler.act(edit self, edit folder: Folder, key: Char) {
 
   match key {
     ' ' | 'p' => @note_step(@labels[@at])
-    'x' => if not @sheet.moves.is_empty() {
+    'x' => if not @sheet.moves.is_empty() and @leave(edit folder) {
+      @sheet.moves.clear()
+      @notice = "The bath is clear"
       @newest_label += 1
       @note_step(@newest_label)
     }
@@ -162,7 +163,7 @@ fn Marbler.act(edit self, edit folder: Folder, key: Char) {
   }
 
   // What these keys do to the sheet is checked in src/app.tests.
-  if key is ' ' | 'p' | 'x' | 'u' | 'r' { @sheet = @sheet_in_tray() }
+  if key is ' ' | 'p' | 'u' | 'r' { @sheet = @sheet_in_tray() }
 
   expect @sheet_in_tray() == @sheet and not @window.session.has_quit()
   expect @window.desk.dialog is none and @window.desk.has_unsaved_work() == @has_unsaved_work()
