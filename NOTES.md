@@ -5,8 +5,7 @@
   design is scaled and never stretched, and the spare room shows more of the bath. The view zooms
   out as far as it must to hold every drop's center and every needle's path, but ink that has spread
   past those can be out of sight in a window of another shape.
-- Rule 7 doesn't say whether `x` and `u` count as saying so. Here they do. Quitting after an unsaved
-  sheet was cleared doesn't ask, though undo could have brought it back. And a saved sheet that's
+- Rule 7 doesn't say whether `u` counts as saying so. Here it does. And a saved sheet that's
   undone to bare water is still the same sheet, so `s` saves new work over it without asking.
 - Should quitting look at the file again? Here a saved sheet still counts as saved if something else
   later changes or removes its file, so `q` can drop the only copy without asking.
@@ -46,7 +45,10 @@
   opened or saved has a file, and it has it again if undo or redo returns to it. In an empty bath,
   `x` does nothing.
 - A save asks first if the file holds anything but the sheet that this tray last opened or saved there.
-- Quitting or opening asks first if the sheet is unsaved. An empty bath has nothing to save.
+- Quitting, opening or clearing asks first if the sheet is unsaved. `s` saves and then goes ahead, `d`
+  goes ahead, and Esc changes nothing. A save that fails or is backed out of calls it off. An empty
+  bath has nothing to save.
+- One undo brings back a cleared sheet, even after `d`, and redoing a clearing doesn't ask.
 - After Ctrl-C, a signal or a closed terminal, an unsaved sheet is kept as `rescued-N.marble` in the
   working folder. If that fails, its JSON is printed. A signal waits for the screen to close, however
   long a painting or the terminal takes.

@@ -18,7 +18,7 @@ pub type Dialog =
   | help
 
 // The ways to leave the sheet that's in the tray.
-pub type Departure = quit | open(name: Text)
+pub type Departure = quit | open(name: Text) | clear
 
 pub type Desk {
   pub readonly app: App,
@@ -40,9 +40,14 @@ pub type Desk {
   // A sheet only counts as saved if it was really written to its file, or read from it.
   claim every pub method { @home == old @home or is_true_to_disk(@home) }
 
-  // A file is only ever given to the sheet that's in the tray, and not to one that undo can reach.
+  // A file is only ever given to the sheet that's in the tray, though a clearing that was waiting
+  // for the save then takes that sheet out.
   claim every pub method {
-    @home == old @home or @home?.sheet_number == @app.tray.sheet_number()
+    if (old @departure) is some(:clear) and was_saved((old self).app.tray.sheet) {
+      @home?.sheet_number == (old @app.tray).sheet_number()
+    } else {
+      @home == old @home or @home?.sheet_number == @app.tray.sheet_number()
+    }
   }
 
   // A save writes the sheet that's in the tray. Without asking, it can only replace what this same
@@ -74,18 +79,22 @@ spec fn was_saved(sheet: Sheet) -> Bool {
 pub fn Desk.new(take app: App) -> Desk { Desk { app } }
 
 pub fn Desk.obey(edit self, command: Command) {
-  claim @has_quit == old @has_quit and App.obey(command: command) called
+  claim @has_quit == old @has_quit
+  claim if command is :clear and (old self).has_unsaved_work() {
+    @dialog is some(:unsaved)
+  } else {
+    App.obey(command: command) called
+  }
 
   // Only undo and redo can take unsaved work out of the bath.
   claim if command is not :undo | :redo and (old self).has_unsaved_work() {
     @app.tray.sheet.moves.size >= (old @app.tray.sheet.moves).size
   }
 
-  // The sheet that a clearing starts has no file, and working on it doesn't give it one.
-  claim if command is :clear and not (old @app.tray.sheet.moves).is_empty() { @path() is none }
+  // Working on a sheet doesn't give it a file.
   claim if command is not :undo | :redo and (old self).path() is none { @path() is none }
 
-  @app.obey(command)
+  if command is :clear { @leave(:clear) } else { @app.obey(command) }
 }
 
 pub fn Desk.resize(edit self, columns: Cells, rows: Cells) { @app.resize(columns, rows) }
@@ -146,6 +155,8 @@ pub fn Desk.save_as(edit self, typed: Str) {
 }
 
 fn Desk.save_to(edit self, path: Path, earlier: Sheet?) {
+  claim @home == old @home or is_true_to_disk(@home)
+
   sheet_file.save(path, @app.tray.sheet, earlier) catch e {
     return match e {
       Occupied(_) => @dialog = :replace(path)
@@ -170,7 +181,11 @@ fn Desk.report_unsaved(edit self, problem: io.Error) {
 }
 
 fn Desk.note_saved(edit self, path: Path) {
-  claim @home?.sheet_number == @app.tray.sheet_number()
+  claim if (old @departure) is some(:clear) {
+    @home?.sheet_number == (old @app.tray).sheet_number()
+  } else {
+    @home?.sheet_number == @app.tray.sheet_number()
+  }
 
   @home = Home { path, held: @app.tray.sheet, sheet_number: @app.tray.sheet_number() }
   @app.notice = "Saved {path.display()}"
@@ -205,6 +220,7 @@ pub fn Desk.leave(edit self, take departure: Departure) {
     @dialog is none and (departure is not :quit or @has_quit)
   }
 
+  @app.notice.clear()
   @departure = departure
   if @has_unsaved_work() { @dialog = :unsaved } else { @depart() }
 }
@@ -214,10 +230,16 @@ pub fn Desk.discard(edit self) { @depart() }
 
 // Goes ahead with the departure that was waiting, if there is one.
 fn Desk.depart(edit self) {
+  // The sheet that a clearing starts has no file.
+  claim if (old @departure) is some(:clear) and not (old @app.tray.sheet.moves).is_empty() {
+    @app.tray.sheet.moves.is_empty() and @path() is none
+  }
+
   @dialog = none
   match @departure.take() else return {
     :quit => @has_quit = true
     :open(name) => @open(name)
+    :clear => @app.obey(:clear)
   }
 }
 

@@ -45,7 +45,7 @@ test "resizing and back shows the same picture, even by way of a tiny window" {
 }
 
 test "u undoes, r redoes, and each says when it can't" {
-  expect screen_after("   u") == screen_after("  ") and screen_after("  xu") == screen_after("  ")
+  expect screen_after("   u") == screen_after("  ") and screen_after("  xdu") == screen_after("  ")
   expect screen_after("   uurr") == screen_after("   ")
   expect screen_after("u").contains("nothing to undo") and screen_after("r").contains("to redo")
 }
@@ -66,7 +66,7 @@ test "c shows the comb's teeth on each edge, and back and forth doesn't cancel o
 
 test "p goes round the palettes, and can be undone" {
   expect screen_after("p").contains("iznik") and screen_after("ppppp").contains("istanbul")
-  expect screen_after(" pu") == screen_after(" ") and screen_after(" px").contains("iznik")
+  expect screen_after(" pu") == screen_after(" ") and screen_after(" pxd").contains("iznik")
 }
 
 test "a change of palette lifts the needle, so that no pull is split in two" {
@@ -127,11 +127,11 @@ test "a new sheet in a cleared bath isn't saved over the last one" {
 }
 
 test "nor is one that's started after undoing the clearing that started the saved one" {
-  expect screen_after(" xbsa\ruux s").contains("Save the sheet as")
+  expect screen_after(" xdbsa\ruuxd s").contains("Save the sheet as")
   expect sheet_file.load("a.marble").moves is [:spatter(_)]
 
   // Redo goes back to the saved sheet itself, which keeps its file.
-  expect screen_after(" xbsb\ruurr s").contains("Saved ./b.marble")
+  expect screen_after(" xdbsb\ruurr s").contains("Saved ./b.marble")
 }
 
 test "a name that won't do is refused, and so is a file that isn't a sheet" {
@@ -197,7 +197,7 @@ test "whatever was typed, in any window, undo brings back the picture from befor
     if stroke == 23 {
       window.session.resize((columns, rows))
     } else {
-      window.session.send_keys(" hjklHJKL3+-bnncurxp ns"[stroke..stroke + 1])
+      window.session.send_keys(" hjklHJKL3+-bnncurxp ns"[stroke..stroke + 1].replace("x", "xd"))
     }
 
     _ = window.screen_in(10ms)
@@ -220,7 +220,7 @@ test "undo and redo bring back the sheet and the picture from each side of every
   var is_pulling = false
   for stroke in strokes.first_items(30) {
     key = " hjklHJKL3+-bnnccuuurrxp"[stroke..stroke + 1]
-    _ = window.press(key)
+    _ = window.press(key.replace("x", "xd"))
     now = (window.desk.app.tray.sheet, window.easel.picture)
     if key == "u" {
       at = max(at - 1, 0)
@@ -317,7 +317,7 @@ test "no key waits for a painting, and the picture catches up once the keys stop
   _ = window.press("o\r")
   before = copy window.easel.picture
   for _ in 0..30 {
-    keys = sim.one_of([" ", "b", "H", "J", "n", "c", "p", "u", "uu", "r", "x", "o\rd"])
+    keys = sim.one_of([" ", "b", "H", "J", "n", "c", "p", "u", "uu", "r", "xd", "o\rd"])
     window.session.send_keys(keys)
     _ = window.screen_in(0s)
     expect window.easel.picture == before
@@ -335,5 +335,5 @@ test "a reopened sheet that's undone to bare water keeps its palette, and has no
 
 test "an offer to bring the cleared sheet back doesn't outlast opening another" {
   _ = screen_after(" sa\r")
-  expect screen_after("bx").contains("Press u") and not screen_after("bxo\r").contains("Press u")
+  expect screen_after("bxd").contains("Press u") and not screen_after("bxdo\r").contains("Press u")
 }
