@@ -7,6 +7,7 @@ with Fs, Disk, FileInfo, FileControl = FakeDisk.new()
 const escape = "\x1b"
 const unsaved_question = "This sheet isn't saved"
 const name_question = "Save the sheet as"
+const replace_question = "Replace the file?"
 
 fn moves_in(path: Path) -> Int { sheet_file.load(path).moves.size }
 
@@ -47,4 +48,39 @@ test "a pull of the needle carries on after a clearing was called off" {
   var window = Window {}
   _ = window.press(" njx{escape}")
   expect window.press("j").contains("▼") and moves_in_tray(window) == 2
+}
+
+fn five_drops_saved_as_a() -> Window {
+  var window = Window {}
+  _ = window.press("     sa\r")
+  window
+}
+
+test "a sheet that's undone to bare water has no file, and nor has new work on that water" {
+  var window = five_drops_saved_as_a()
+  _ = window.press(each("", "o\r"))
+  expect window.press("uuuuus").contains(name_question)
+  _ = window.press(escape)
+  expect window.press("  s").contains(name_question)
+  expect window.press("a\r").contains(replace_question) and moves_in("a.marble") == 5
+
+  // This redoes the new work's first move, which only looks like the saved sheet's.
+  _ = window.press(escape)
+  expect window.press("uurs").contains(name_question)
+}
+
+test "redoing a sheet's own first move gives it its file back" {
+  var window = five_drops_saved_as_a()
+  expect not window.press("uuuuu").contains("a.marble")
+  expect window.press("rr s").contains("Saved ./a.marble") and moves_in("a.marble") == 3
+}
+
+test "work in a cleared bath doesn't take the file from the sheet that was cleared" {
+  var window = five_drops_saved_as_a()
+  expect window.press("x uu s").contains("Saved ./a.marble") and moves_in("a.marble") == 6
+}
+
+test "a bath that was saved empty keeps its file for the work that follows" {
+  var window = Window {}
+  expect window.press("sa\r u s").contains("Saved ./a.marble") and moves_in("a.marble") == 1
 }
