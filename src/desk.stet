@@ -59,6 +59,13 @@ pub type Desk {
     }
   }
 
+  // Without asking, bare water is never saved over a sheet that has work on it.
+  claim every pub method {
+    before sheet_file.save(_, sheet, earlier) { has_work(sheet) or not has_work(earlier) }
+  }
+
+spec fn has_work(sheet: Sheet?) -> Bool { sheet is some(Sheet { moves, .. }) and moves.size > 0 }
+
 spec fn stays_with_sheet(before: Desk, after: Desk) -> Bool {
   after.app.tray == before.app.tray and after.has_quit == before.has_quit
 }
@@ -93,6 +100,14 @@ pub fn Desk.obey(edit self, command: Command) {
 
   // Working on a sheet doesn't give it a file.
   claim if command is not :undo | :redo and (old self).path() is none { @path() is none }
+
+  // Work that's begun on bare water never has a finished sheet's file, and no later command can
+  // hand it one.
+  claim if command is not :undo | :redo and not has_work(old @app.tray.sheet) {
+    @path() is none or not has_work(@home?.held)
+  }
+
+  claim @home == old @home or @home is none
 
   if command is :clear { @leave(:clear) } else { @app.obey(command) }
 }

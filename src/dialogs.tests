@@ -14,8 +14,8 @@ type Folder = Map<Text, Sheet>
 // The sheet that a marbler last opened or saved, as it was then.
 data Filed { name: Text, sheet: Sheet, label: Int }
 
-// Each clearing starts a sheet with a new label. `labels` has the label at each point that undo and
-// redo can reach, and `at` is the present.
+// A clearing starts a sheet with a new label, and so does a drop on bare water that has no file.
+// `labels` has the label at each point that undo and redo can reach, and `at` is the present.
 type Marbler {
   window: Window = Window { session: ui.Session.new((56, 11)) },
   screen: Text = "",
@@ -42,6 +42,24 @@ fn Marbler.note_step(edit self, label: Int) {
   @at += 1
 }
 
+// Returns the file of the sheet that's in the tray.
+fn Marbler.own_file(self) -> Filed? {
+  filed = try @filed
+  is_all_undone = @sheet.moves.is_empty() and not filed.sheet.moves.is_empty()
+  if filed.label == @labels[@at] and not is_all_undone { filed } else { none }
+}
+
+fn Marbler.note_drop(edit self) {
+  if @sheet.moves.is_empty() and @own_file() is none {
+    // The water now belongs to the new sheet too.
+    water = @labels[@at]
+    @newest_label += 1
+    @labels = @labels.map(label => if label == water { @newest_label } else { label })
+  }
+
+  @note_step(@labels[@at])
+}
+
 fn expect_on_disk(folder: Folder) {
   expect Fs.files.size == folder.size
   for name, sheet in folder { expect json.decode_saved<Sheet>(Fs.files[name]) == sheet }
@@ -64,9 +82,7 @@ fn Marbler.answer(edit self, folder: Folder, question: Str, answers: [Str]) -> T
 // through with it.
 
 fn Marbler.save(edit self, edit folder: Folder) -> Bool {
-  if @filed is some(filed) and filed.label == @labels[@at] {
-    return @save_in(edit folder, filed.name, filed.sheet)
-  }
+  if @own_file() is some(filed) { return @save_in(edit folder, filed.name, filed.sheet) }
 
   @save_by_name(edit folder)
 }
@@ -107,7 +123,7 @@ fn Marbler.leave(edit self, edit folder: Folder) -> Bool {
 }
 
 fn Marbler.has_unsaved_work(self) -> Bool {
-  not @sheet.moves.is_empty() and @filed?.sheet != @sheet
+  not @sheet.moves.is_empty() and @own_file()?.sheet != @sheet
 }
 
 fn Marbler.open(edit self, edit folder: Folder) {
@@ -140,7 +156,8 @@ fn Marbler.act(edit self, edit folder: Folder, key: Char) {
   }
 
   match key {
-    ' ' | 'p' => @note_step(@labels[@at])
+    ' ' => @note_drop()
+    'p' => @note_step(@labels[@at])
     'x' => if not @sheet.moves.is_empty() and @leave(edit folder) {
       @sheet.moves.clear()
       @notice = "The bath is clear"
@@ -167,11 +184,17 @@ fn Marbler.act(edit self, edit folder: Folder, key: Char) {
 
   expect @sheet_in_tray() == @sheet and not @window.session.has_quit()
   expect @window.desk.dialog is none and @window.desk.has_unsaved_work() == @has_unsaved_work()
+  expect @window.desk.path()?.display() == @own_file().map(filed => "./{filed.name}")
   expect_on_disk(folder)
 
   // The last row is about this action, or else it has the keys.
   expect @screen.trim_end().lines().last() is some(row) and row.starts_with(@notice else "←↑↓→")
 }
+
+// Runs of keys get further than single ones would.
+const key_runs: [Str] = [
+  " ", " ", " s", "p", "x", "x ", "u", "uu", "uu ", "r", "rr", "s", "S", "o", "q",
+]
 
 test "no work is lost and no sheet is saved over without a yes, whatever two marblers do" (
   is_shared: Bool,
@@ -181,8 +204,6 @@ test "no work is lost and no sheet is saved over without a yes, whatever two mar
     Fs.write_errors_one_in = if Sim.below(10) == 9 { 1 } else { 0 }
     edit marbler = marblers[if is_shared { Sim.below(2) } else { 0 }]
 
-    // Runs of keys get further than single ones would.
-    keys = sim.one_of([" ", " ", " s", "p", "x", "x ", "u", "uu", "r", "rr", "s", "S", "o", "q"])
-    for key in keys.chars { marbler.act(edit folder, key) }
+    for key in sim.one_of(key_runs).chars { marbler.act(edit folder, key) }
   }
 }
