@@ -5,8 +5,7 @@
   design is scaled and never stretched, and the spare room shows more of the bath. The view zooms
   out as far as it must to hold every drop's center and every needle's path, but ink that has spread
   past those can be out of sight in a window of another shape.
-- Rule 7 doesn't say whether `u` counts as saying so. Here it does. And a saved sheet that's
-  undone to bare water is still the same sheet, so `s` saves new work over it without asking.
+- Rule 7 doesn't say whether `u` counts as saying so. Here it does.
 - Should quitting look at the file again? Here a saved sheet still counts as saved if something else
   later changes or removes its file, so `q` can drop the only copy without asking.
 - Where should an interrupted sheet go if the working folder can't be written? Here it's printed,
@@ -44,6 +43,10 @@
 - Clearing the bath starts a new sheet, so `s` then asks for a name. Only the sheet that was last
   opened or saved has a file, and it has it again if undo or redo returns to it. In an empty bath,
   `x` does nothing.
+- A saved or opened sheet whose moves have all been undone has no file, and nor has whatever is then
+  made on that water. Redoing its own first move gives it its file back. A sheet that's only partly
+  undone keeps its file. So does one whose file is yet to be made, or was saved with no moves in it.
+- A sheet with no file is unsaved, even if it's the double of one that was saved.
 - A save asks first if the file holds anything but the sheet that this tray last opened or saved there.
 - Quitting, opening or clearing asks first if the sheet is unsaved. `s` saves and then goes ahead, `d`
   goes ahead, and Esc changes nothing. A save that fails or is backed out of calls it off. An empty

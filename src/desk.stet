@@ -10,6 +10,8 @@ import ./viewport { Cells }
 // yet to be made, and `sheet_number` says which of the tray's sheets it belongs to.
 data Home { path: Path, held: Sheet?, sheet_number: Int }
 
+fn Home.has_finished_sheet(self) -> Bool { @held is some(sheet) and not sheet.moves.is_empty() }
+
 pub type Dialog =
   | name(Text)
   | replace(Path)
@@ -38,11 +40,11 @@ pub type Desk {
   }
 
   // A sheet only counts as saved if it was really written to its file, or read from it.
-  claim every pub method { @home == old @home or is_true_to_disk(@home) }
+  claim every pub method except [obey] { @home == old @home or is_true_to_disk(@home) }
 
   // A file is only ever given to the sheet that's in the tray, though a clearing that was waiting
   // for the save then takes that sheet out.
-  claim every pub method {
+  claim every pub method except [obey] {
     if (old @departure) is some(:clear) and was_saved((old self).app.tray.sheet) {
       @home?.sheet_number == (old @app.tray).sheet_number()
     } else {
@@ -109,7 +111,20 @@ pub fn Desk.obey(edit self, command: Command) {
 
   claim @home == old @home or @home is none
 
-  if command is :clear { @leave(:clear) } else { @app.obey(command) }
+  if command is :clear { return @leave(:clear) }
+
+  was_all_undone = @is_saved_sheet_all_undone()
+  @app.obey(command)
+
+  // A new move on that water starts another sheet, and redo can't reach the saved one any more.
+  if was_all_undone and command is not :undo | :redo and not @is_bare() { @home = none }
+}
+
+fn Desk.is_bare(self) -> Bool { @app.tray.sheet.moves.is_empty() }
+
+fn Desk.is_saved_sheet_all_undone(self) -> Bool {
+  home = @home else return false
+  @is_bare() and home.sheet_number == @app.tray.sheet_number() and home.has_finished_sheet()
 }
 
 pub fn Desk.resize(edit self, columns: Cells, rows: Cells) { @app.resize(columns, rows) }
@@ -136,20 +151,23 @@ fn Desk.load(edit self, path: Path) {
   @home = Home { path, held: sheet, sheet_number: @app.tray.sheet_number() }
 }
 
-// Returns the file of the sheet that's in the tray. Clearing the bath starts another sheet, which
-// mustn't be saved over the finished one.
+// Returns the file of the sheet that's in the tray. The bare water that's left by a clearing, or by
+// undoing every move, mustn't be saved over the finished sheet.
 pub fn Desk.path(self) -> Path? {
   home = try @home
+  if @is_saved_sheet_all_undone() { return none }
   if home.sheet_number == @app.tray.sheet_number() { home.path } else { none }
 }
 
 pub fn Desk.has_unsaved_work(self) -> Bool {
   // Ink only goes without a question if its file was seen to hold this very sheet.
   claim if not result and not @app.tray.sheet.moves.is_empty() {
-    @home is some(Home { held: some(sheet), .. }) and sheet == @app.tray.sheet
+    @path() is not none
+      and @home is some(Home { held: some(sheet), .. })
+      and sheet == @app.tray.sheet
   }
 
-  not @app.tray.sheet.moves.is_empty() and @home?.held != @app.tray.sheet
+  not @is_bare() and (@path() is none or @home?.held != @app.tray.sheet)
 }
 
 pub fn Desk.save(edit self) {
