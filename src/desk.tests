@@ -84,3 +84,33 @@ test "a bath that was saved empty keeps its file for the work that follows" {
   var window = Window {}
   expect window.press("sa\r u s").contains("Saved ./a.marble") and moves_in("a.marble") == 1
 }
+
+test "q asks if the sheet's file has been removed, and s writes it again" {
+  var window = five_drops_saved_as_a()
+  io.remove("a.marble")
+  screen = window.press("q")
+  expect screen.contains(unsaved_question) and not screen.contains("Saved")
+  _ = window.press("s")
+  expect window.session.has_quit() and moves_in("a.marble") == 5
+}
+
+test "each way of leaving asks if the file has been replaced, and s asks before replacing that" {
+  var window = five_drops_saved_as_a(), other = Window {}
+  _ = other.press(" sa\ry")
+  expect window.press(each("q", "x", "o\r")).contains(unsaved_question)
+  expect window.press("s").contains(replace_question)
+  expect moves_in("a.marble") == 1 and moves_in_tray(window) == 5
+}
+
+test "a sheet is unsaved if its file can't be read, or isn't a sheet any more" {
+  var window = five_drops_saved_as_a()
+  if each(true, false) { Fs.denied = ["a.marble"] } else { io.save("a.marble", "milk") }
+  expect window.press("q").contains(unsaved_question)
+}
+
+test "a sheet is saved if its file holds it, whoever wrote that" {
+  var window = five_drops_saved_as_a(), other = Window {}
+  _ = other.press("o\r s")
+  _ = window.press(" q")
+  expect window.session.has_quit()
+}

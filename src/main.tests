@@ -77,6 +77,30 @@ test "a hangup at the question about clearing keeps the sheet" {
   expect sheet_file.load("rescued-1.marble").moves.size == 3
 }
 
+test "a signal keeps a saved sheet only if its file no longer holds it" {
+  run_as_written()
+  Stdin.after(1s, " sone\rq")
+  _ = main()
+
+  is_replaced = each(true, false)
+  Stdin.after(1s, "     sa\r")
+  Signals.after(3s, :term)
+  _ = tasks.map([true, false], is_tray => {
+    if is_tray {
+      _ = main()
+    } else if is_replaced {
+      _ = tasks.sleep(2s)
+      io.rename("one.marble", "a.marble")
+    }
+  })
+
+  expect io.exists("rescued-1.marble") == is_replaced
+  if is_replaced {
+    expect sheet_file.load("rescued-1.marble").moves.size == 5
+    expect sheet_file.load("a.marble").moves.size == 1
+  }
+}
+
 test "a sheet that was discarded isn't kept" {
   run_as_written()
   Stdin.after(1s, " qd")
