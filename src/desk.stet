@@ -32,10 +32,10 @@ pub type Desk {
 }
   claim if @home is some(home) { home.sheet_number <= @app.clearings }
 
-  // The sheet is only left if it has no unsaved work, or once it has been saved.
+  // The sheet is only left if this very call finds nothing to lose, or saves it.
   claim every pub method except [obey, discard] {
     stays_with_sheet(old self, self)
-      or not (old self).has_unsaved_work()
+      or found_nothing_to_lose(old self)
       or was_saved((old self).app.tray.sheet)
   }
 
@@ -80,6 +80,13 @@ spec fn is_true_to_disk(home: Home?) -> Bool {
       or (any sheet_file.save_over(to, sheet) returned _ { to == path and held == sheet }))
 }
 
+// The bath is bare, or the sheet's own file was read and held just this sheet.
+pub spec fn found_nothing_to_lose(desk: Desk) -> Bool {
+  not has_work(desk.app.tray.sheet) or any sheet_file.load(from) returned sheet {
+    desk.path() == from and sheet == desk.app.tray.sheet
+  }
+}
+
 spec fn was_saved(sheet: Sheet) -> Bool {
   (any sheet_file.save(_, saved, _) returned _ { saved == sheet })
     or (any sheet_file.save_over(_, saved) returned _ { saved == sheet })
@@ -96,7 +103,7 @@ pub fn Desk.obey(edit self, command: Command) {
   }
 
   // Only undo and redo can take unsaved work out of the bath.
-  claim if command is not :undo | :redo and (old self).has_unsaved_work() {
+  claim if command is not :undo | :redo and not found_nothing_to_lose(old self) {
     @app.tray.sheet.moves.size >= (old @app.tray.sheet.moves).size
   }
 

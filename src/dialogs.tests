@@ -1,5 +1,6 @@
 // Two marblers share a folder, and each does a drawn mix of things through the keys. A model that's
 // written from NOTES.md says which questions each has to be asked, and what every file then holds.
+import io
 import json
 import sim
 import system { FakeDisk }
@@ -114,7 +115,8 @@ fn Marbler.save_in(edit self, edit folder: Folder, name: Str, expected: Sheet?) 
 }
 
 fn Marbler.leave(edit self, edit folder: Folder) -> Bool {
-  if not @has_unsaved_work() { return true }
+  if @sheet.moves.is_empty() { return true }
+  if @own_file() is some(filed) and folder.get(filed.name) == @sheet { return true }
 
   // None of these gives the sheet up.
   @press(sim.one_of(["", "\r", " ", "y", "x", "q"]))
@@ -191,6 +193,20 @@ fn Marbler.act(edit self, edit folder: Folder, key: Char) {
   expect @screen.trim_end().lines().last() is some(row) and row.starts_with(@notice else "←↑↓→")
 }
 
+// Something other than a tray removes a file, or copies one over another.
+fn meddle(edit folder: Folder) {
+  if folder.is_empty() { return }
+
+  (from, to) = (sim.one_of(folder.keys()), sim.one_of(folder.keys()))
+  if from == to {
+    io.remove("./{to}")
+    _ = folder.swap_remove(to)
+  } else {
+    io.copy_file("./{from}", "./{to}")
+    folder[to] = folder[from]
+  }
+}
+
 // Runs of keys get further than single ones would.
 const key_runs: [Str] = [
   " ", " ", " s", "p", "x", "x ", "u", "uu", "uu ", "r", "rr", "s", "S", "o", "q",
@@ -201,6 +217,9 @@ test "no work is lost and no sheet is saved over without a yes, whatever two mar
 ) {
   var marblers = [Marbler {}, Marbler {}], folder = Folder()
   for _ in 0..30 {
+    Fs.write_errors_one_in = 0
+    if Sim.below(6) == 5 { meddle(edit folder) }
+
     Fs.write_errors_one_in = if Sim.below(10) == 9 { 1 } else { 0 }
     edit marbler = marblers[if is_shared { Sim.below(2) } else { 0 }]
 

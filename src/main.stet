@@ -8,7 +8,7 @@ import screen_io { ScreenIo }
 import terminal
 import extra/term_ui as ui
 import ./app { App }
-import ./desk { Desk }
+import ./desk { Desk, found_nothing_to_lose }
 import ./dialogs
 import ./easel { Easel }
 import ./sheet { Sheet }
@@ -70,7 +70,7 @@ fn rescue(sheet: Sheet) {
 }
 
 spec fn is_looked_after(desk: Desk) -> Bool {
-  desk.has_quit or not desk.has_unsaved_work() or rescue(desk.app.tray.sheet) called
+  desk.has_quit or found_nothing_to_lose(desk) or rescue(desk.app.tray.sheet) called
 }
 
 fn main() -> u8 {
