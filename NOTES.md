@@ -6,8 +6,6 @@
   out as far as it must to hold every drop's center and every needle's path, but ink that has spread
   past those can be out of sight in a window of another shape.
 - Rule 7 doesn't say whether `u` counts as saying so. Here it does.
-- Should quitting look at the file again? Here a saved sheet still counts as saved if something else
-  later changes or removes its file, so `q` can drop the only copy without asking.
 - Where should an interrupted sheet go if the working folder can't be written? Here it's printed,
   which loses it if the terminal was closed. It could go beside its own file, or in the home folder.
 - "Crisp after many combings" is taken to mean that inks are never averaged. At 80 by 24, about ten
@@ -52,6 +50,9 @@
   goes ahead, and Esc changes nothing. A save that fails or is backed out of calls it off. An empty
   bath has nothing to save.
 - One undo brings back a cleared sheet, even after `d`, and redoing a clearing doesn't ask.
+- Quitting, opening, clearing and the rescue go by what the sheet's file holds at that moment. If it's
+  missing, can't be read or holds anything else, the sheet is unsaved. The status row only goes by
+  what was last opened or saved.
 - After Ctrl-C, a signal or a closed terminal, an unsaved sheet is kept as `rescued-N.marble` in the
   working folder. If that fails, its JSON is printed. A signal waits for the screen to close, however
   long a painting or the terminal takes.

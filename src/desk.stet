@@ -96,7 +96,7 @@ pub fn Desk.new(take app: App) -> Desk { Desk { app } }
 
 pub fn Desk.obey(edit self, command: Command) {
   claim @has_quit == old @has_quit
-  claim if command is :clear and (old self).has_unsaved_work() {
+  claim if command is :clear and not found_nothing_to_lose(old self) {
     @dialog is some(:unsaved)
   } else {
     App.obey(command: command) called
@@ -138,7 +138,7 @@ pub fn Desk.resize(edit self, columns: Cells, rows: Cells) { @app.resize(columns
 
 // Opens the file that the command line names. If it's missing, the first save makes it.
 pub fn Desk.start_on(edit self, path: Path) {
-  proved require not @has_unsaved_work()
+  proved require @app.tray.sheet.moves.is_empty()
 
   @load(path) catch io.Error { reason: :missing, .. } {
     @home = Home { path, held: none, sheet_number: @app.tray.sheet_number() }
@@ -150,7 +150,7 @@ fn Desk.load(edit self, path: Path) {
     any sheet_file.load(from) returned sheet { from == path and @app.tray.sheet == sheet }
   }
 
-  claim if succeeds { not @has_unsaved_work() } else { identical(self, old self) }
+  claim if succeeds { not @seems_unsaved() } else { identical(self, old self) }
   claim if succeeds { @home?.sheet_number == @app.tray.sheet_number() }
 
   sheet = sheet_file.load(path)
@@ -166,8 +166,17 @@ pub fn Desk.path(self) -> Path? {
   if home.sheet_number == @app.tray.sheet_number() { home.path } else { none }
 }
 
+// Reads the sheet's file, since something else may have changed or removed it.
 pub fn Desk.has_unsaved_work(self) -> Bool {
-  // Ink only goes without a question if its file was seen to hold this very sheet.
+  claim result == not found_nothing_to_lose(self)
+
+  if @is_bare() { return false }
+  path = @path() else return true
+  not sheet_file.holds(path, @app.tray.sheet)
+}
+
+// This is only for the status row. It goes by what the file held when it was last opened or saved.
+pub fn Desk.seems_unsaved(self) -> Bool {
   claim if not result and not @app.tray.sheet.moves.is_empty() {
     @path() is not none
       and @home is some(Home { held: some(sheet), .. })
@@ -254,7 +263,7 @@ pub fn Desk.go_back(edit self) { (@dialog, @departure) = (none, none) }
 
 // Leaves this sheet, but asks first if that would lose any work.
 pub fn Desk.leave(edit self, take departure: Departure) {
-  claim if (old self).has_unsaved_work() {
+  claim if not found_nothing_to_lose(old self) {
     @dialog is some(:unsaved)
   } else {
     @dialog is none and (departure is not :quit or @has_quit)

@@ -124,7 +124,7 @@ fn Marbler.leave(edit self, edit folder: Folder) -> Bool {
   answer == "d" or (answer == "s" and @save(edit folder))
 }
 
-fn Marbler.has_unsaved_work(self) -> Bool {
+fn Marbler.seems_unsaved(self) -> Bool {
   not @sheet.moves.is_empty() and @own_file()?.sheet != @sheet
 }
 
@@ -185,7 +185,7 @@ fn Marbler.act(edit self, edit folder: Folder, key: Char) {
   if key is ' ' | 'p' | 'u' | 'r' { @sheet = @sheet_in_tray() }
 
   expect @sheet_in_tray() == @sheet and not @window.session.has_quit()
-  expect @window.desk.dialog is none and @window.desk.has_unsaved_work() == @has_unsaved_work()
+  expect @window.desk.dialog is none and @window.desk.seems_unsaved() == @seems_unsaved()
   expect @window.desk.path()?.display() == @own_file().map(filed => "./{filed.name}")
   expect_on_disk(folder)
 

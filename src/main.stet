@@ -87,6 +87,6 @@ fn main() -> u8 {
   }
 
   code = run_on_screen(edit state) catch e { io.report(1, "marble: can't use the terminal: {e}") }
-  if state.desk.has_unsaved_work() and not state.desk.has_quit { rescue(state.desk.app.tray.sheet) }
+  if not state.desk.has_quit and state.desk.has_unsaved_work() { rescue(state.desk.app.tray.sheet) }
   code
 }

@@ -29,6 +29,12 @@ pub fn load(path: Path) -> Sheet {
   json.decode_saved<Sheet>(io.read(path))
 }
 
+// Returns whether a file holds this sheet now. One that can't be read doesn't.
+pub fn holds(path: Path, sheet: Sheet) -> Bool {
+  // A pipe keeps nothing, and reading it could wait forever.
+  (io.stat(path)?.kind is some(:file) and load(path) == sheet) catch _ { false }
+}
+
 // Saves a sheet if the name is free, or if the file still holds `earlier`.
 pub fn save(path: Path, sheet: Sheet, earlier: Sheet?) {
   claim never uses files except [io.update]

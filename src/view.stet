@@ -21,7 +21,7 @@ pub fn show(edit desk: Desk, edit easel: Easel, support: ColorSupport) {
   ui.canvas(height: :fixed(1), (edit frame) => {
     draw_shelf(edit frame, desk.app, paints)
     if desk.path()?.name() is some(name) { frame.append("  {name}", Style {}) }
-    if desk.has_unsaved_work() { frame.append("  unsaved", muted) }
+    if desk.seems_unsaved() { frame.append("  unsaved", muted) }
   })
 
   if desk.app.notice.is_empty() {
