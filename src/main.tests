@@ -45,8 +45,39 @@ test "the file on the command line is made by the first save, and opened the nex
   Env.arguments = ["rings.marble"]
   for drops in 1..=2 {
     Stdin.after(1s, " sq")
-    expect main() == 0 and sheet_file.load("rings.marble").moves.size == drops
+    expect main() == 0 and moves_in("rings.marble") == drops
   }
+}
+
+// Runs the tray with keys that should end in a quit. If they don't, a signal ends it.
+fn play(arguments: [Text], keys: Str) {
+  Env.arguments = arguments
+  Stdin.after(1s, keys)
+  Signals.after(1h, :term)
+  expect main() == 0
+}
+
+fn moves_in(path: Path) -> Int { sheet_file.load(path).moves.size }
+
+test "a sheet reopens by the name that it was saved under" {
+  run_as_written()
+  play([], "     sheart\rq")
+  play(["heart"], " sq")
+  expect Fs.files.keys() == ["heart.marble"] and moves_in("heart.marble") == 6
+}
+
+test "a new name on the command line gets .marble, and keeps it through an undo to bare water" {
+  run_as_written()
+  play(["tulip"], " u sq")
+  expect Fs.files.keys() == ["tulip.marble"] and moves_in("tulip.marble") == 1
+}
+
+test "a file that has exactly the name on the command line is the one that's opened" {
+  run_as_written()
+  play(["./old"], " sq")
+  play(["old.marble"], "     sq")
+  play(["old"], " sq")
+  expect moves_in("old") == 2 and moves_in("old.marble") == 5
 }
 
 test "a file that isn't a sheet is left alone" {
@@ -65,8 +96,8 @@ test "Ctrl-C and a hangup each keep the unsaved sheet, in a file of its own" {
   Stdin.after(1s, "  q")
   Signals.after(2s, :hup)
   _ = main()
-  expect sheet_file.load("rescued-1.marble").moves.size == 1
-  expect sheet_file.load("rescued-2.marble").moves.size == 2
+  expect moves_in("rescued-1.marble") == 1
+  expect moves_in("rescued-2.marble") == 2
 }
 
 test "a hangup at the question about clearing keeps the sheet" {
@@ -74,7 +105,7 @@ test "a hangup at the question about clearing keeps the sheet" {
   Stdin.after(1s, "   x")
   Signals.after(2s, :hup)
   _ = main()
-  expect sheet_file.load("rescued-1.marble").moves.size == 3
+  expect moves_in("rescued-1.marble") == 3
 }
 
 test "a signal keeps a saved sheet only if its file no longer holds it" {
@@ -96,8 +127,8 @@ test "a signal keeps a saved sheet only if its file no longer holds it" {
 
   expect io.exists("rescued-1.marble") == is_replaced
   if is_replaced {
-    expect sheet_file.load("rescued-1.marble").moves.size == 5
-    expect sheet_file.load("a.marble").moves.size == 1
+    expect moves_in("rescued-1.marble") == 5
+    expect moves_in("a.marble") == 1
   }
 }
 
@@ -140,5 +171,5 @@ test "any signal keeps the unsaved sheet, however slowly the screen closes" (sec
   // This comes halfway through a frame, once the drops have fallen.
   Signals.after(2s + 2 * delay + delay / 2, signal)
   _ = with Stdout = SlowStdout { delay } { main() }
-  expect sheet_file.load("rescued-1.marble").moves.size == 2 and Signals.exit_signal == signal
+  expect moves_in("rescued-1.marble") == 2 and Signals.exit_signal == signal
 }
