@@ -1,4 +1,5 @@
 // These tests run the real main on a fake terminal. Time is simulated, so waiting takes no time.
+import sim
 import sockets { FakeSignals }
 import system { FakeDisk, FakeEnv, FakeLog, FakeStdin, FakeStdout }
 import tasks
@@ -78,6 +79,23 @@ test "a file that has exactly the name on the command line is the one that's ope
   play(["old.marble"], "     sq")
   play(["old"], " sq")
   expect moves_in("old") == 2 and moves_in("old.marble") == 5
+}
+
+test "any name means the same listed sheet, whether it's typed or on the command line" (
+  is_typed_first: Bool,
+  has_folder_of_that_name: Bool,
+) {
+  run_as_written()
+  var name: Text = sim.one_of(["a", "Lâle", ".b", "7"])
+  for _ in 0..Sim.below(4) {
+    name.add(sim.one_of(["c", " d", ".", ".v2", ".marble", "marble"]))
+  }
+
+  if has_folder_of_that_name and not name.ends_with(".marble") { io.make_folders("./{name}") }
+
+  if is_typed_first { play([], " s{name}\rq") } else { play([name], " sq") }
+  play([name], " sq")
+  expect Fs.files.size == 1 and sheet_file.names() is [listed] and moves_in("./{listed}") == 2
 }
 
 test "a file that isn't a sheet is left alone" {
