@@ -11,8 +11,6 @@
 - "Crisp after many combings" is taken to mean that inks are never averaged. At 80 by 24, about ten
   crosswise passes thin most bands to specks. A gentler comb would put that off, but would change how
   every saved sheet looks.
-- Should a name on the command line get `.marble`, as a typed one does? Here it's taken as it is, so
-  `heart` starts a clear bath beside heart.marble, and saves a file that `o` doesn't list.
 
 ## Rules that must always hold
 1. Inks never blend. Each spot of the bath shows one ink that I dropped, or bare water.
@@ -37,6 +35,8 @@
 - A new step after an undo discards what could have been redone.
 - A change of palette recolors the whole sheet, and is saved with it.
 - `.marble` is added to a typed name, which can't contain a `/`.
+- A name on the command line gets `.marble` too, unless it already ends so, has a `/` in it, or is
+  exactly the name of a file that exists. A folder doesn't count as a file.
 - A link that leads out of the working folder can't be opened or saved to. Name its target instead.
 - Clearing the bath starts a new sheet, so `s` then asks for a name. Only the sheet that was last
   opened or saved has a file, and it has it again if undo or redo returns to it. In an empty bath,

@@ -199,8 +199,7 @@ pub fn Desk.save_as(edit self, typed: Str) {
     return
   }
 
-  file_name: Text = name + sheet_file.extension
-  @save_to("./{file_name}", none)
+  @save_to(sheet_file.path_for_name(name), none)
 }
 
 fn Desk.save_to(edit self, path: Path, earlier: Sheet?) {

@@ -17,7 +17,7 @@ import ./view
 
 // A paper marbling tray. Drop inks, and pull a needle or a comb through them.
 data Options {
-  file: cli.File?,  // a sheet to open, or to save a new one as
+  file: cli.File?,  // a sheet to open or to start, such as heart or art/heart.marble
 }
 
 Options is cli.Cli { file as "FILE" }
@@ -81,9 +81,11 @@ fn main() -> u8 {
   options = cli.read<Options>("marble") catch e { return cli.report(e) }
   var state = State { desk: Desk.new(App.new(u64(Random.below(1 << 32)))), easel: Easel.new() }
   if options.file is some(file) {
-    state.desk.start_on(file.path()) catch e {
+    path = sheet_file.path_for_argument(file.path()) catch e {
       return io.report(1, "marble: can't open {file}: {e}")
     }
+
+    state.desk.start_on(path) catch e { return io.report(1, "marble: can't open {path}: {e}") }
   }
 
   code = run_on_screen(edit state) catch e { io.report(1, "marble: can't use the terminal: {e}") }

@@ -91,5 +91,19 @@ pub fn rescue(sheet: Sheet) -> Text {
   }
 }
 
+// Returns the file in the working folder for a name that has no extension.
+pub fn path_for_name(name: Str) -> Path {
+  file_name: Text = name + extension
+  "./{file_name}"
+}
+
+// Returns the file that a name on the command line stands for.
+pub fn path_for_argument(given: Path) -> Path {
+  name = given.display()
+  if name.ends_with(extension) or name.contains("/") { return given }
+  if io.stat(given) is some(found) and found.kind is not :folder { return given }
+  path_for_name(name)
+}
+
 // Returns the names of the sheets in the working folder.
 pub fn names() -> List<Text> { io.list_names(".").filter(name => name.ends_with(extension)) }
