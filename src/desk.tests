@@ -114,3 +114,9 @@ test "a sheet is saved if its file holds it, whoever wrote that" {
   _ = window.press(" q")
   expect window.session.has_quit()
 }
+
+test "S with the name of the sheet's own file saves without a question" {
+  var window = five_drops_saved_as_a()
+  _ = window.press("uuuuurr s")
+  expect window.press(" Sa\r").contains("Saved ./a.marble") and moves_in("a.marble") == 4
+}
