@@ -83,18 +83,19 @@ fn Marbler.answer(edit self, folder: Folder, question: Str, answers: [Str]) -> T
 // through with it.
 
 fn Marbler.save(edit self, edit folder: Folder) -> Bool {
-  if @own_file() is some(filed) { return @save_in(edit folder, filed.name, filed.sheet) }
+  if @own_file() is some(filed) { return @save_in(edit folder, filed.name) }
 
   @save_by_name(edit folder)
 }
 
 fn Marbler.save_by_name(edit self, edit folder: Folder) -> Bool {
   typed = @answer(folder, "Save the sheet as", ["a\r", "b\r", "a.marble\r", "b\r", escape])
-  typed != escape and @save_in(edit folder, "{typed[..1]}.marble", none)
+  typed != escape and @save_in(edit folder, "{typed[..1]}.marble")
 }
 
-fn Marbler.save_in(edit self, edit folder: Folder, name: Str, expected: Sheet?) -> Bool {
-  if folder.has(name) and folder.get(name) != expected {
+fn Marbler.save_in(edit self, edit folder: Folder, name: Str) -> Bool {
+  is_own = @own_file() is some(filed) and filed.name == name and folder.get(name) == filed.sheet
+  if folder.has(name) and not is_own {
     // None of these is a yes.
     @press(sim.one_of(["", "\r", " ", "s", "d", "q"]))
     answer = @answer(folder, "{name} holds something else", ["y", "y", "n", escape])

@@ -1,4 +1,5 @@
 // These tests run the real main on a fake terminal. Time is simulated, so waiting takes no time.
+import file_details
 import sim
 import sockets { FakeSignals }
 import system { FakeDisk, FakeEnv, FakeLog, FakeStdin, FakeStdout }
@@ -96,6 +97,24 @@ test "any name means the same listed sheet, whether it's typed or on the command
   if is_typed_first { play([], " s{name}\rq") } else { play([name], " sq") }
   play([name], " sq")
   expect Fs.files.size == 1 and sheet_file.names() is [listed] and moves_in("./{listed}") == 2
+}
+
+test "S knows the sheet's own file, however the command line spelled it" {
+  run_as_written()
+  io.make_folders("art")
+  file_details.make_symlink("a.marble", "link")
+  play(["a"], " sq")
+  spelling = each("a", "a.marble", "./a.marble", "/here/a.marble", "art/../a.marble", "link")
+  play([spelling], " S{each("a", "a.marble")}\rq")
+  expect moves_in("a.marble") == 2
+}
+
+test "S asks about a file that only has the same name as the sheet's own, and the same sheet" {
+  run_as_written()
+  io.make_folders("art")
+  play(["a"], " sq")
+  play(["art/a.marble"], " s Sa\rnb\rq")
+  expect moves_in("a.marble") == 1 and moves_in("art/a.marble") == 1 and moves_in("b.marble") == 2
 }
 
 test "a file that isn't a sheet is left alone" {
