@@ -46,6 +46,8 @@
   undone keeps its file. So does one whose file is yet to be made, or was saved with no moves in it.
 - A sheet with no file is unsaved, even if it's the double of one that was saved.
 - A save asks first if the file holds anything but the sheet that this tray last opened or saved there.
+- `S` with the name of the sheet's own file does just what `s` does, by whatever path or link the
+  sheet was opened.
 - Quitting, opening or clearing asks first if the sheet is unsaved. `s` saves and then goes ahead, `d`
   goes ahead, and Esc changes nothing. A save that fails or is backed out of calls it off. An empty
   bath has nothing to save.

@@ -199,7 +199,9 @@ pub fn Desk.save_as(edit self, typed: Str) {
     return
   }
 
-  @save_to(sheet_file.path_for_name(name), none)
+  path = sheet_file.path_for_name(name)
+  if @path() is some(own) and sheet_file.is_same(own, path) { return @save() }
+  @save_to(path, none)
 }
 
 fn Desk.save_to(edit self, path: Path, earlier: Sheet?) {

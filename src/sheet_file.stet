@@ -105,5 +105,11 @@ pub fn path_for_argument(given: Path) -> Path {
   path_for_name(name)
 }
 
+// Returns whether two paths are known to lead to one file. A failed lookup counts as no, so that a
+// sheet whose own folder is out of reach can still be saved under another name.
+pub fn is_same(first: Path, second: Path) -> Bool {
+  io.is_same_file(first, second) catch _ { false }
+}
+
 // Returns the names of the sheets in the working folder.
 pub fn names() -> List<Text> { io.list_names(".").filter(name => name.ends_with(extension)) }
