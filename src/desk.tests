@@ -1,4 +1,5 @@
 // These tests type into the view, and check which questions are asked and what each file holds.
+import file_details
 import system { FakeDisk }
 import ./window { Window }
 
@@ -108,6 +109,13 @@ test "a sheet is unsaved if its file can't be read, or isn't a sheet any more" {
   expect window.press("q").contains(unsaved_question)
 }
 
+test "q doesn't wait on a pipe that has taken the place of the sheet's file" {
+  var window = five_drops_saved_as_a()
+  io.remove("a.marble")
+  file_details.make_pipe("a.marble", 0x180)
+  expect window.press("q").contains(unsaved_question)
+}
+
 test "a sheet is saved if its file holds it, whoever wrote that" {
   var window = five_drops_saved_as_a(), other = Window {}
   _ = other.press("o\r s")
@@ -119,4 +127,10 @@ test "S with the name of the sheet's own file saves without a question" {
   var window = five_drops_saved_as_a()
   _ = window.press("uuuuurr s")
   expect window.press(" Sa\r").contains("Saved ./a.marble") and moves_in("a.marble") == 4
+}
+
+test "a sheet whose own file is out of reach can be saved under another name" {
+  var window = five_drops_saved_as_a()
+  Fs.denied = ["a.marble"]
+  expect window.press("Sb\r").contains("Saved ./b.marble") and moves_in("b.marble") == 5
 }
