@@ -1,16 +1,10 @@
 # Notes
 
 ## Open questions about the spec
-- "A resize shows the same design" doesn't say what happens when the window changes shape. Here the
-  design is scaled and never stretched, and the spare room shows more of the bath. The view zooms
-  out as far as it must to hold every drop's center and every needle's path, but ink that has spread
-  past those can be out of sight in a window of another shape.
-- Rule 7 doesn't say whether `u` counts as saying so. Here it does.
-- Where should an interrupted sheet go if the working folder can't be written? Here it's printed,
-  which loses it if the terminal was closed. It could go beside its own file, or in the home folder.
-- "Crisp after many combings" is taken to mean that inks are never averaged. At 80 by 24, about ten
-  crosswise passes thin most bands to specks. A gentler comb would put that off, but would change how
-  every saved sheet looks.
+- If the sheet's own file is `old`, with no `.marble`, is `S` and `old` "the name of the sheet's own
+  file"? Here a typed name always gets `.marble`, so it saves to old.marble, and asks if that's taken.
+- Does a sheet that was saved with no moves count as one "whose moves have all been undone"? Here it
+  doesn't, since its file has nothing to lose. It keeps that file for whatever is then made or redone.
 
 ## Rules that must always hold
 1. Inks never blend. Each spot of the bath shows one ink that I dropped, or bare water.
@@ -18,12 +12,17 @@
 3. The picture comes from the full history of drops and strokes, so it stays crisp however long I comb.
 4. A resize shows the same design, and every place where I worked is still on the screen.
 5. Undo brings back exactly the sheet that was there before.
-6. A sheet that I save reopens exactly as it was.
+6. A sheet that I save reopens exactly as it was, and so does every sheet saved so far.
 7. My work is never thrown away, and another sheet is never saved over, unless I say so.
+   - A sheet with work on it only leaves the tray, other than by undo or redo, if its file holds it at
+     that moment, I pressed `d`, or it's rescued.
+   - A finished sheet's file is never replaced by work begun on bare water unless I press `y`.
 
 ## Other rules
 - The bath has no walls, so ink can be pushed off the screen.
-- A band that's thinner than half a cell shows as specks, and is never averaged with its neighbors.
+- A resize scales the design and never stretches it. The view holds every drop's center and every
+  needle's path, but ink that has spread past those may be out of sight in a window of another shape.
+- "Crisp" means that inks are never averaged, so a band that's thinner than half a cell shows as specks.
 - Each new spot starts from the ink that was picked. An ink that was just picked is used even on top
   of the last drop.
 - Going down or right, one of the comb's teeth runs through the cursor. Going up or left, the teeth
@@ -43,7 +42,7 @@
   `x` does nothing.
 - A saved or opened sheet whose moves have all been undone has no file, and nor has whatever is then
   made on that water. Redoing its own first move gives it its file back. A sheet that's only partly
-  undone keeps its file. So does one whose file is yet to be made, or was saved with no moves in it.
+  undone keeps its file. So does one whose file is yet to be made.
 - A sheet with no file is unsaved, even if it's the double of one that was saved.
 - A save asks first if the file holds anything but the sheet that this tray last opened or saved there.
 - `S` with the name of the sheet's own file does just what `s` does, by whatever path or link the
@@ -51,11 +50,12 @@
 - Quitting, opening or clearing asks first if the sheet is unsaved. `s` saves and then goes ahead, `d`
   goes ahead, and Esc changes nothing. A save that fails or is backed out of calls it off. An empty
   bath has nothing to save.
+- Undoing a move counts as giving it up, so moves that only redo could bring back raise no question.
 - One undo brings back a cleared sheet, even after `d`, and redoing a clearing doesn't ask.
 - Quitting, opening, clearing and the rescue go by what the sheet's file holds at that moment. If it's
   missing, can't be read or holds anything else, the sheet is unsaved. The status row only goes by
   what was last opened or saved.
 - After Ctrl-C, a signal or a closed terminal, an unsaved sheet is kept as `rescued-N.marble` in the
-  working folder. If that fails, its JSON is printed. A signal waits for the screen to close, however
-  long a painting or the terminal takes.
-- A message in the last row lasts until the next command, or the next key in a dialog.
+  working folder. If that fails, its JSON is printed, and no other folder is tried. A signal waits for
+  the screen to close, however long a painting or the terminal takes.
+- A message in the last row lasts until the next command, `q`, or the next key in a dialog.

@@ -39,7 +39,8 @@ pub type Desk {
       or was_saved((old self).app.tray.sheet)
   }
 
-  // A sheet only counts as saved if it was really written to its file, or read from it.
+  // The desk only remembers a sheet as being in a file if it was really written there, or read
+  // there.
   claim every pub method except [obey] { @home == old @home or is_true_to_disk(@home) }
 
   // A file is only ever given to the sheet that's in the tray, though a clearing that was waiting
