@@ -1,10 +1,10 @@
 # Notes
 
 ## Open questions about the spec
-- If the sheet's own file is `old`, with no `.marble`, is `S` and `old` "the name of the sheet's own
-  file"? Here a typed name always gets `.marble`, so it saves to old.marble, and asks if that's taken.
-- Does a sheet that was saved with no moves count as one "whose moves have all been undone"? Here it
-  doesn't, since its file has nothing to lose. It keeps that file for whatever is then made or redone.
+- Does a `y` at "Replace the file?" cover a file that changes while the print is being made? Here it
+  doesn't. A print can take minutes, so the question is asked again about what's there by then.
+- Is a bath "empty" for `P` if it has been combed, but has no ink? Here it isn't, as for `x` and `q`,
+  so it gives a print of bare water.
 
 ## Rules that must always hold
 1. Inks never blend. Each spot of the bath shows one ink that I dropped, or bare water.
@@ -12,11 +12,15 @@
 3. The picture comes from the full history of drops and strokes, so it stays crisp however long I comb.
 4. A resize shows the same design, and every place where I worked is still on the screen.
 5. Undo brings back exactly the sheet that was there before.
-6. A sheet that I save reopens exactly as it was, and so does every sheet saved so far.
+6. A sheet that I save reopens exactly as it was, and so does every sheet saved so far. Each
+   then counts as saved.
 7. My work is never thrown away, and another sheet is never saved over, unless I say so.
    - A sheet with work on it only leaves the tray, other than by undo or redo, if its file holds it at
      that moment, I pressed `d`, or it's rescued.
    - A finished sheet's file is never replaced by work begun on bare water unless I press `y`.
+8. A print depends only on the sheet, never on the window or terminal. Each pixel is bare water or the
+   one ink at its center, from the full history, as on the screen.
+9. A print is written whole or not at all, and replaces no file unless I press `y`.
 
 ## Other rules
 - The bath has no walls, so ink can be pushed off the screen.
@@ -28,12 +32,13 @@
 - Going down or right, one of the comb's teeth runs through the cursor. Going up or left, the teeth
   run midway between those tracks, so that back and forth doesn't cancel out.
 - One undo takes back a whole pull of the needle, from where it went in, or a whole flick of the
-  brush. Clearing and a change of palette can be undone too, and so can a reopened sheet's moves.
-  Opening a sheet can't be.
+  brush. Clearing, a change of palette and laying the paper differently can be undone too, and so can
+  a reopened sheet's moves. Opening a sheet can't be.
 - Any other change to the sheet lifts the needle. A drop or the brush also puts the comb down.
 - A new step after an undo discards what could have been redone.
 - A change of palette recolors the whole sheet, and is saved with it.
-- `.marble` is added to a typed name, which can't contain a `/`.
+- `.marble` is added to a typed name, which can't contain a `/`. So if the sheet's own file is `old`,
+  with no `.marble`, `S` and `old` saves to old.marble, and asks if that's taken.
 - A name on the command line gets `.marble` too, unless it already ends so, has a `/` in it, or is
   exactly the name of a file that exists. A folder doesn't count as a file.
 - A link that leads out of the working folder can't be opened or saved to. Name its target instead.
@@ -42,7 +47,8 @@
   `x` does nothing.
 - A saved or opened sheet whose moves have all been undone has no file, and nor has whatever is then
   made on that water. Redoing its own first move gives it its file back. A sheet that's only partly
-  undone keeps its file. So does one whose file is yet to be made.
+  undone keeps its file. So does one whose file is yet to be made, and one that was saved with no
+  moves, since its file has nothing to lose.
 - A sheet with no file is unsaved, even if it's the double of one that was saved.
 - A save asks first if the file holds anything but the sheet that this tray last opened or saved there.
 - `S` with the name of the sheet's own file does just what `s` does, by whatever path or link the
@@ -59,3 +65,29 @@
   working folder. If that fails, its JSON is printed, and no other folder is tried. A signal waits for
   the screen to close, however long a painting or the terminal takes.
 - A message in the last row lasts until the next command, `q`, or the next key in a dialog.
+
+## The paper and the print
+- `P` takes the paper from where it was last laid, and puts down the needle or comb. In an empty bath
+  it only says that there's nothing to print.
+- The paper is wide, tall or square, and its print is 3508 by 2480, 2480 by 3508 or 2480 by 2480
+  pixels. Its short side is 1, 2, 3, 4, 5, 6, 8, 12 or 16 widths of a drop of the starting size.
+  Turning and sizing keep its center.
+- A step moves it a twentieth of its short side, and the cursor stays put. It only stops where the
+  bath's coordinates end, about 4,000 drop widths out.
+- While it's in hand, the view stays centered on the bath, and zooms out just enough to hold it too.
+- Esc or `P` puts it away, and forgets the adjustments. Every other command but `?` does that first,
+  even one that's then backed out of. `t` and Enter are only commands while it's in hand.
+- Enter lays it, and it stays laid if the name is backed out of. Laying it as it was changes nothing,
+  not even what can be redone. Paper never moves ink.
+- The paper is saved with the sheet, and left by clearing. New sheets, and those saved before there
+  was paper, have wide paper of size 4 at the bath's center.
+- A print is a PNG in the working folder, at 300 dots to the inch and not mirrored. It has the
+  palette's true colors, and no outline or cursor.
+- Its name starts as the sheet's own, without folder or `.marble`. Spaces around it are dropped, and
+  `.png` is added unless it already ends so. An empty name, `.png` alone or one with `/` is refused.
+- If the name is taken, before the print is made or by the time it's done, that's asked about. `n`
+  asks for another name, starting from nothing, and a print that's done isn't made again.
+- While a print is being made, Esc calls it off within about a second, and other keys are ignored.
+  Ctrl-C, a signal or a closed terminal calls it off too. The last row then names the file, or says
+  why there's none.
+- Printing isn't saving. The sheet keeps its own file, and an unsaved sheet stays unsaved.
