@@ -44,7 +44,7 @@ fn ask_for_name(edit desk: Desk, take typed: Text) {
 fn confirm_replacing(edit desk: Desk, path: Path) {
   claim before sheet_file.save_over(replaced, _) { replaced == path and was_just_pressed('y') }
 
-  ui.dialog("replace", "Replace the file?", gap: 1, () => {
+  ui.dialog("replace", "Replace the file?", width: :fixed(52), gap: 1, () => {
     ui.text("{path.display()} holds something else, which would be lost.")
     if ui.is_pressed(:char('y'), help: "replace it") { desk.save_over(path) }
     if ui.is_pressed(:char('n'), help: "use another name") { desk.ask_for_name() }

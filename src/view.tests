@@ -114,6 +114,11 @@ test "another sheet is replaced only after a yes" {
   expect window.press("a\ry").contains("Saved") and sheet_file.load("a.marble").moves.size == 2
 }
 
+test "the keys under the question about replacing fit on one line" {
+  _ = screen_after(" sa\r")
+  expect screen_after(" sa\r").contains("y replace it  n use another name  escape go back")
+}
+
 test "a file that another window has saved since is replaced only after a yes" {
   var window = Window {}
   _ = window.press(" sa\r")
