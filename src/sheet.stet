@@ -1,6 +1,7 @@
 // A sheet is the history of what was done to the bath. It holds no pixels, and only whole numbers,
 // so that it means the same thing in any terminal.
 import json { Json }
+import ./paper { Paper, starting_paper }
 
 // The bath is measured from its center, with y growing downward. An ordinary terminal shows about
 // 18,000 by 10,000 of it, and `max_coordinate` is far past the edge of any real one.
@@ -60,7 +61,8 @@ pub type Palette = istanbul | iznik | tulip | bosphorus | midnight
 
 pub fn Palette.following(self) -> Palette { Palette.all[(Int(self) + 1) % Palette.all.size] }
 
-pub data Sheet { palette: Palette, moves: List<Move> }
+// A file that was saved before there was paper has the starting paper.
+pub data Sheet { palette: Palette, moves: List<Move>, paper: Paper = starting_paper }
 
 pub Sheet is Json { is_saved = true }
 

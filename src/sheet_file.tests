@@ -1,5 +1,6 @@
 import system { FakeDisk }
 import tasks
+import ./paper { Paper }
 import ./sheet { Comb, Drop, Spot }
 
 with Fs, Disk, FileInfo, FileControl = FakeDisk.new()
@@ -35,6 +36,18 @@ test "a file from the first release still opens" {
   expect load("a.marble") == sample()
 }
 
+const paper_json = `"paper":{"shape":"tall","size":12,"x":-125,"y":500}`
+
+fn sample_json_with(paper: Str) -> Text { "\{{paper},{sample_json[1..]}" }
+
+test "a file has its paper, or else wide paper of size 4 at the center" {
+  Fs.files["old.marble"] = copy sample_json.bytes
+  expect load("old.marble").paper == Paper { shape: :wide, size: 4, x: 0, y: 0 }
+
+  Fs.files["new.marble"] = sample_json_with(paper_json).into_bytes()
+  expect load("new.marble").paper == Paper { shape: :tall, size: 12, x: -125, y: 500 }
+}
+
 test "a damaged file is refused" {
   damaged = each(
     "",
@@ -43,6 +56,8 @@ test "a damaged file is refused" {
     sample_json.replace(`"ink":4`, `"ink":6`),
     sample_json.replace("1200", "0"),
     sample_json.replace("456", "99999999999"),
+    sample_json_with(paper_json.replace(":12,", ":7,")),
+    sample_json_with(paper_json.replace("500", "10000000")),
   )
 
   Fs.files["a.marble"] = copy damaged.bytes

@@ -1,10 +1,12 @@
 // The sheet in the tray, with undo and redo. The sheet is always worked out from the steps that led
 // to it, so undo only has to forget a step, and never has to reverse one.
+import ./paper { Paper }
 import ./sheet { Move, Palette, Sheet, Spot }
 
 pub type Step =
   | make(Move)
   | recolor(Palette)
+  | lay(Paper)
   // Clearing the bath starts another sheet, and gives it a number.
   | clear(sheet_number: Int)
 
@@ -13,7 +15,7 @@ spec fn moves_after(steps: [Step]) -> [Move] {
   earlier = moves_after(steps[..steps.size - 1])
   match last {
     :make(move) => earlier + [move]
-    :recolor(_) => earlier
+    :recolor(_) | :lay(_) => earlier
     :clear(_) => []
   }
 }
@@ -23,6 +25,11 @@ spec fn palette_after(first: Palette, steps: [Step]) -> Palette {
   if last is :recolor(palette) { palette } else { palette_after(first, steps[..steps.size - 1]) }
 }
 
+spec fn paper_after(first: Paper, steps: [Step]) -> Paper {
+  last = steps.last() else return first
+  if last is :lay(paper) { paper } else { paper_after(first, steps[..steps.size - 1]) }
+}
+
 spec fn sheet_number_after(steps: [Step]) -> Int {
   claim result == 0 or steps.has(:clear(result))
 
@@ -30,14 +37,16 @@ spec fn sheet_number_after(steps: [Step]) -> Int {
   if last is :clear(number) { number } else { sheet_number_after(steps[..steps.size - 1]) }
 }
 
-fn replay(first_palette: Palette, steps: [Step]) -> Sheet {
+fn replay(first_palette: Palette, first_paper: Paper, steps: [Step]) -> Sheet {
   claim result.moves == moves_after(steps) and result.palette == palette_after(first_palette, steps)
+  claim result.paper == paper_after(first_paper, steps)
 
-  var sheet = Sheet { palette: first_palette, moves: [] }
+  var sheet = Sheet { palette: first_palette, moves: [], paper: first_paper }
   for step in steps {
     match step {
       :make(move) => sheet.moves.push(move)
       :recolor(palette) => sheet.palette = palette
+      :lay(paper) => sheet.paper = paper
       :clear(_) => sheet.moves.clear()
     }
   }
@@ -48,12 +57,13 @@ fn replay(first_palette: Palette, steps: [Step]) -> Sheet {
 // `undone` has the steps that can be redone, with the next one last.
 pub type Tray {
   pub readonly sheet: Sheet,
-  // The palette from before any step.
+  // The palette and the paper from before any step.
   pub readonly first_palette: Palette,
+  pub readonly first_paper: Paper,
   pub readonly steps: List<Step>,
   pub readonly undone: List<Step>,
 }
-  claim @sheet == replay(@first_palette, @steps)
+  claim @sheet == replay(@first_palette, @first_paper, @steps)
 
 pub fn Tray.new() -> Tray { Tray.holding(Sheet.blank()) }
 
@@ -68,7 +78,7 @@ pub fn Tray.holding(sheet: Sheet) -> Tray {
   var steps = List<Step>()
   for move in sheet.moves { steps.push(:make(move)) }
 
-  Tray { sheet, first_palette: sheet.palette, steps, undone: [] }
+  Tray { sheet, first_palette: sheet.palette, first_paper: sheet.paper, steps, undone: [] }
 }
 
 // Returns which sheet is in the tray. It's 0 until the bath is cleared.
@@ -98,15 +108,16 @@ pub fn Tray.perform(edit self, take step: Step) {
   claim @steps == old @steps + [step] and @undone.is_empty()
   claim @sheet.moves == match step {
     :make(move) => old @sheet.moves + [move]
-    :recolor(_) => old @sheet.moves
+    :recolor(_) | :lay(_) => old @sheet.moves
     :clear(_) => []
   }
 
   claim @sheet.palette == if step is :recolor(palette) { palette } else { old @sheet.palette }
+  claim @sheet.paper == if step is :lay(paper) { paper } else { old @sheet.paper }
 
   @steps.push(step)
   @undone.clear()
-  @sheet = replay(@first_palette, @steps)
+  @sheet = replay(@first_palette, @first_paper, @steps)
 }
 
 // Carries the last step on to another spot, so that one undo takes back a whole pull. Returns false
@@ -127,7 +138,7 @@ pub fn Tray.extend_pull(edit self, to: Spot) -> Bool {
   some(:make(:pull(path))) = @steps.last() else return false
   @steps[@steps.size - 1] = :make(:pull(path + [to]))
   @undone.clear()
-  @sheet = replay(@first_palette, @steps)
+  @sheet = replay(@first_palette, @first_paper, @steps)
   true
 }
 
@@ -138,7 +149,7 @@ pub fn Tray.undo(edit self) -> Bool {
   claim if (old @steps).last() is some(step) { @undone == old @undone + [step] }
 
   @undone.push(@steps.pop() else return false)
-  @sheet = replay(@first_palette, @steps)
+  @sheet = replay(@first_palette, @first_paper, @steps)
   true
 }
 
@@ -152,7 +163,7 @@ pub fn Tray.redo(edit self) -> Bool {
   }
 
   @steps.push(@undone.pop() else return false)
-  @sheet = replay(@first_palette, @steps)
+  @sheet = replay(@first_palette, @first_paper, @steps)
   true
 }
 
@@ -194,11 +205,13 @@ pub fn undo_only_takes_moves_off_a_reopened_sheet(sheet: Sheet, undos: Size) -> 
   var tray = Tray.holding(sheet)
   for count in 0..undos {
     invariant tray.has_only_moves() and tray.sheet.palette == sheet.palette
+    invariant tray.sheet.paper == sheet.paper
     invariant tray.sheet.moves == sheet.moves[..max(sheet.moves.size - count, 0)]
 
     _ = tray.undo()
   }
 
   tray.sheet.palette == sheet.palette
+    and tray.sheet.paper == sheet.paper
     and tray.sheet.moves == sheet.moves[..max(sheet.moves.size - undos, 0)]
 }

@@ -9,6 +9,7 @@ test "undo and redo match a model that keeps a copy of every sheet" (actions: Li
         next = match step {
           :make(move) => Sheet { ..sheets[at], moves: sheets[at].moves + [move] }
           :recolor(palette) => Sheet { ..sheets[at], palette }
+          :lay(paper) => Sheet { ..sheets[at], paper }
           :clear(_) => Sheet { ..sheets[at], moves: [] }
         }
 
