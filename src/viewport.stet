@@ -1,6 +1,7 @@
 // Which part of the bath each cell of the terminal shows. A cell is two square pixels, one above
 // the other, and the middle cell shows the center of the bath.
 import ./flow { Point }
+import ./paper { Paper }
 import ./sheet { Comb, Coordinate, Move, Spot, max_coordinate }
 
 // At least this much of the bath is always shown.
@@ -68,6 +69,27 @@ pub fn Viewport.fit(moves: [Move], columns: Cells, rows: Cells) -> Viewport {
   }
 
   Viewport { columns, rows, pitch }
+}
+
+pub spec fn Viewport.holds(self, paper: Paper) -> Bool {
+  (first, last) = paper.corners()
+  is_in_window(first, @columns, @rows, @pitch) and is_in_window(last, @columns, @rows, @pitch)
+}
+
+// Returns this view, zoomed out no further than it must be to hold all of the paper too.
+pub fn Viewport.widened_for(self, paper: Paper) -> Viewport {
+  claim result.columns == @columns and result.rows == @rows and result.holds(paper)
+  claim every spot: Spot {
+    if @shows(spot) { result.shows(spot) }
+  }
+
+  claim every pitch: Pitch {
+    if @pitch <= pitch < result.pitch { not Viewport { ..self, pitch }.holds(paper) }
+  }
+
+  (first, last) = paper.corners()
+  needed = max(pitch_to_show(first, @columns, @rows), pitch_to_show(last, @columns, @rows))
+  Viewport { ..self, pitch: max(@pitch, needed) }
 }
 
 fn pitch_to_show(spot: Spot, columns: Cells, rows: Cells) -> Pitch {

@@ -56,3 +56,16 @@ test "the view zooms out just enough for work that was done in a wider window" {
   viewport = Viewport.fit(moves, 80, 22)
   expect viewport.pitch == 507 and viewport.cell_of(Spot { x: 20_000, y: 0 }) == (79, 11)
 }
+
+test "the view zooms out just enough for the paper, and never zooms in for it" {
+  viewport = Viewport.fit([], 80, 22)
+  paper = Paper { shape: :wide, size: 4, x: 0, y: 0 }
+  widened = viewport.widened_for(paper)
+  expect widened.pitch == 239 and widened.cell_of(paper.corners().1) == (70, 21)
+  expect viewport.widened_for(Paper { ..paper, size: 1 }) == viewport
+}
+
+test "any paper is on the screen at any size" (paper: Paper, columns: Cells, rows: Cells) {
+  viewport = Viewport.fit([], columns, rows).widened_for(paper)
+  expect is_on_screen(viewport, paper.corners().0) and is_on_screen(viewport, paper.corners().1)
+}
