@@ -1,5 +1,6 @@
 // The marbler's tools, and what each command does. This knows nothing about keys or colors.
 import random
+import ./paper { Paper }
 import ./sheet { Comb, Direction, Drop, Ink, Length, Sheet, Spot, following_ink, ink_count }
 import ./tray { Step, Tray }
 import ./viewport { Cells, Viewport }
@@ -23,6 +24,8 @@ pub type Tool =
   // The needle is in the bath. `has_moved` says that the tray's last step is the pull it's making.
   | needle(has_moved: Bool)
   | comb
+  // The paper is in hand, and would be laid like this. The sheet still has it as it was last laid.
+  | paper(Paper)
 
 pub type Command =
   | go(Direction, Pace)
@@ -32,6 +35,9 @@ pub type Command =
   | spatter
   | toggle_needle
   | toggle_comb
+  | toggle_paper
+  | turn_paper
+  | lay_paper
   | lift_tool
   | next_palette
   | clear
@@ -40,6 +46,7 @@ pub type Command =
 
 pub type App {
   pub readonly tray: Tray = Tray.new(),
+  // The view of the work, which bounds the cursor. `view` gives the one that's on the screen.
   pub readonly viewport: Viewport = Viewport.fit([], 80, 22),
   pub readonly cursor: Spot = Spot { x: 0, y: 0 },
   pub readonly tool: Tool = :dropper,
@@ -70,6 +77,17 @@ pub fn App.new(seed: u64) -> App {
 spec fn App.is_fitted(self) -> Bool {
   @viewport == Viewport.fit(@tray.sheet.moves, @viewport.columns, @viewport.rows)
     and @viewport.shows(@cursor)
+}
+
+// Returns the view that's on the screen, which also holds the paper while that's in hand.
+pub fn App.view(self) -> Viewport {
+  claim if @tool is :paper(paper) {
+    result == @viewport.widened_for(paper)
+  } else {
+    result == @viewport
+  }
+
+  if @tool is :paper(paper) { @viewport.widened_for(paper) } else { @viewport }
 }
 
 // Puts a saved sheet in the tray, in place of what was there.
@@ -117,8 +135,10 @@ pub fn App.comb_going(self, direction: Direction) -> Comb {
 // Returns whether a command leaves the sheet and its history just as they are.
 spec fn is_idle(app: App, command: Command) -> Bool {
   match command {
-    :go(_, _) => app.tool is :dropper
+    :go(_, _) => app.tool is :dropper | :paper(_)
     :pick_ink(_) | :resize_tool(_) | :toggle_needle | :toggle_comb | :lift_tool => true
+    :toggle_paper | :turn_paper => true
+    :lay_paper => app.tool is not :paper(_) or app.tool == :paper(app.tray.sheet.paper)
     :drop | :spatter | :next_palette => false
     :clear => app.tray.sheet.moves.is_empty()
     :undo => app.tray.steps.is_empty()
@@ -133,6 +153,7 @@ spec fn is_step_for(app: App, command: Command, step: Step) -> Bool {
     :drop => step is :make(:drop(drop)) and drop.center == app.cursor and drop.ink == app.ink()
     :spatter => step is :make(:spatter(_))
     :next_palette => step is :recolor(palette) and palette != app.tray.sheet.palette
+    :lay_paper => step is :lay(paper) and app.tool == :paper(paper)
     :clear => step is :clear(_)
     :redo => app.tray.undone.last() == step
     else => false
@@ -170,13 +191,16 @@ pub fn App.obey(edit self, command: Command) {
   }
 
   @notice.clear()
+  if not works_on_paper(command) { @put_paper_away() }
 
   // These leave the needle no pull to carry on.
   if @tool is :needle(_) and command is :next_palette | :clear | :undo | :redo { @tool = :dropper }
   match command {
     :go(direction, _) if @tool is :comb => @tray.perform(:make(:comb(@comb_going(direction))))
+    :go(direction, pace) if @tool is :paper(paper) => @tool = :paper(moved(paper, direction, pace))
     :go(direction, pace) => @go(direction, pace)
     :pick_ink(ink) => (@picked_ink, @is_ink_fresh) = (ink, true)
+    :resize_tool(by) if @tool is :paper(paper) => @tool = :paper(paper.resized(by))
     :resize_tool(by) => {
       edit size = if @tool is :comb { @comb_size } else { @drop_size }
       size = ToolSize.of(size + by.sign()) else size
@@ -185,6 +209,9 @@ pub fn App.obey(edit self, command: Command) {
     :spatter => @spatter()
     :toggle_needle => @tool = if @tool is :needle(_) { :dropper } else { :needle(false) }
     :toggle_comb => @tool = if @tool is :comb { :dropper } else { :comb }
+    :toggle_paper => @toggle_paper()
+    :turn_paper => if @tool is :paper(paper) { @tool = :paper(paper.turned()) }
+    :lay_paper => @lay_paper()
     :lift_tool => @tool = :dropper
     :next_palette => @tray.perform(:recolor(@tray.sheet.palette.following()))
     :clear => @clear()
@@ -194,6 +221,37 @@ pub fn App.obey(edit self, command: Command) {
 
   // The view has to hold every move, and there may now be more of them or fewer.
   @resize(@viewport.columns, @viewport.rows)
+}
+
+fn works_on_paper(command: Command) -> Bool {
+  command is :go(_, _) | :resize_tool(_) | :toggle_paper | :turn_paper | :lay_paper
+}
+
+// Forgets how the paper in hand was adjusted. Any other tool stays in hand.
+pub fn App.put_paper_away(edit self) {
+  if @tool is :paper(_) { @tool = :dropper }
+}
+
+fn App.toggle_paper(edit self) {
+  if @tool is :paper(_) {
+    @put_paper_away()
+  } else if @tray.sheet.moves.is_empty() {
+    @notice = "There's nothing to print."
+  } else {
+    @tool = :paper(@tray.sheet.paper)
+  }
+}
+
+fn moved(paper: Paper, direction: Direction, pace: Pace) -> Paper {
+  var placed = paper
+  for _ in 0..pace.steps { placed = placed.step(direction) else break }
+  placed
+}
+
+fn App.lay_paper(edit self) {
+  :paper(paper) = @tool else return
+  @tool = :dropper
+  if paper != @tray.sheet.paper { @tray.perform(:lay(paper)) }
 }
 
 fn App.go(edit self, direction: Direction, pace: Pace) {

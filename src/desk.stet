@@ -188,10 +188,14 @@ pub fn Desk.seems_unsaved(self) -> Bool {
 }
 
 pub fn Desk.save(edit self) {
+  @app.put_paper_away()
   if @path() is some(path) { @save_to(path, @home?.held) } else { @ask_for_name() }
 }
 
-pub fn Desk.ask_for_name(edit self) { @dialog = :name("") }
+pub fn Desk.ask_for_name(edit self) {
+  @app.put_paper_away()
+  @dialog = :name("")
+}
 
 pub fn Desk.save_as(edit self, typed: Str) {
   name = typed.trim().trim_suffix(sheet_file.extension)
@@ -244,6 +248,7 @@ fn Desk.note_saved(edit self, path: Path) {
 }
 
 pub fn Desk.offer_sheets(edit self) {
+  @app.put_paper_away()
   names = sheet_file.names() catch e {
     @app.notice = "Can't list the sheets: {e.unquoted()}"
     return
@@ -272,6 +277,7 @@ pub fn Desk.leave(edit self, take departure: Departure) {
   }
 
   @app.notice.clear()
+  @app.put_paper_away()
   @departure = departure
   if @has_unsaved_work() { @dialog = :unsaved } else { @depart() }
 }

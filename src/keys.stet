@@ -1,6 +1,6 @@
 // What each key does to the bath.
 import extra/tui { Event }
-import ./app { Command }
+import ./app { Command, Tool }
 import ./sheet { Direction, Ink }
 
 // The keys for files and dialogs are described here too, and src/view.stet handles those.
@@ -12,6 +12,9 @@ pub const descriptions: [(Str, Str)] = [
   ("b", "flick the brush, to spatter drops all over"),
   ("n", "dip or lift the needle, which follows the cursor"),
   ("c", "take or put down the comb. Arrows draw it across"),
+  ("P", "take or put away the paper. Arrows move it"),
+  ("t  +  -", "turn the paper in hand, or change its size"),
+  ("enter", "lay the paper there, and lift a print as a PNG"),
   ("u  r  x", "undo, redo, or clear the bath"),
   ("s  S  o  q", "save, save under a new name, open, or quit"),
 ]
@@ -22,10 +25,12 @@ pub const recipes: [(Str, Str)] = [
   ("Scales", "feathers, then - - and right"),
 ]
 
-pub fn command_for(event: Event) -> Command? {
+pub fn command_for(event: Event, tool: Tool) -> Command? {
   :key(key, mods) = event else return none
   if mods is not :plain | :shift { return none }
   if key is :escape { return :lift_tool }
+  if tool is :paper(_) and key is :char('t') { return :turn_paper }
+  if tool is :paper(_) and key is :enter { return :lay_paper }
   if key is :char(char) { return command_for_char(char) }
   :go(try arrow_direction(key), if mods.has_shift { :leap } else { :walk })
 }
@@ -52,6 +57,7 @@ fn command_for_char(char: Char) -> Command? {
     'b' => :spatter
     'n' => :toggle_needle
     'c' => :toggle_comb
+    'P' => :toggle_paper
     'p' => :next_palette
     'x' => :clear
     'u' => :undo

@@ -9,28 +9,11 @@ test "turning goes from wide to tall to square to wide, around the same center" 
 
 test "sizing goes through each size, keeps the center, and stops at each end" {
   var paper = Paper { shape: :tall, size: 1, x: 125, y: 250 }
-  for (by, size) in [
-    (-1, 1),
-    (1, 2),
-    (1, 3),
-    (1, 4),
-    (1, 5),
-    (1, 6),
-    (1, 8),
-    (1, 12),
-    (1, 16),
-    (1, 16),
-    (-1, 12),
-    (-1, 8),
-    (-1, 6),
-    (-1, 5),
-    (-1, 4),
-    (-1, 3),
-    (-1, 2),
-    (-1, 1),
-  ] {
-    paper = paper.resized(by)
-    expect paper == Paper { shape: :tall, size, x: 125, y: 250 }
+  for (by, expected) in [(1, [2, 3, 4, 5, 6, 8, 12, 16, 16]), (-1, [12, 8, 6, 5, 4, 3, 2, 1, 1])] {
+    for size in expected {
+      paper = paper.resized(by)
+      expect paper == Paper { shape: :tall, size, x: 125, y: 250 }
+    }
   }
 }
 

@@ -1,13 +1,14 @@
 // The screen: the bath, and below it a row for the tools and a row of keys.
 import colors { ColorSupport }
 import extra/term_ui as ui
-import extra/tui { Frame, Style }
+import extra/tui { Frame, Run, Style }
 import ./app { App, Tool, comb_spacings, drop_radii }
 import ./desk { Desk }
 import ./dialogs
 import ./easel { Easel, frame_time }
 import ./keys
 import ./paints { Paints }
+import ./paper { Paper }
 import ./picture { Picture }
 import ./sheet { Comb, Direction, Move, ink_count }
 import ./viewport { Cells, Viewport }
@@ -25,7 +26,7 @@ pub fn show(edit desk: Desk, edit easel: Easel, support: ColorSupport) {
   })
 
   if desk.app.notice.is_empty() {
-    ui.label(hints(desk.app.tool), style: muted)
+    show_hints(desk.app.tool)
   } else {
     ui.label(desk.app.notice, style: Style { bold: true })
   }
@@ -36,7 +37,7 @@ pub fn show(edit desk: Desk, edit easel: Easel, support: ColorSupport) {
   if ui.is_pressed(:char('?')) { desk.put_up(:help) }
   if ui.is_pressed(:char('q')) { desk.leave(:quit) }
   ui.on_event(event => {
-    desk.obey(keys.command_for(event) else return false)
+    desk.obey(keys.command_for(event, desk.app.tool) else return false)
     true
   })
 
@@ -48,7 +49,7 @@ fn show_bath(edit desk: Desk, edit easel: Easel, paints: Paints) {
   ui.with_size((columns, rows) => {
     // A tiny window may have no room for the bath at all.
     desk.resize(Cells.of(columns) else return, Cells.of(rows) else return)
-    keep_painted(edit easel, desk.app.tray.sheet.moves, desk.app.viewport)
+    keep_painted(edit easel, desk.app.tray.sheet.moves, desk.app.view())
     ui.canvas((edit frame) => {
       if easel.picture is some(picture) { draw_bath(edit frame, picture, paints) }
       draw_tool(edit frame, desk.app, easel)
@@ -81,7 +82,7 @@ fn draw_bath(edit frame: Frame, picture: Picture, paints: Paints) {
 }
 
 fn draw_tool(edit frame: Frame, app: App, easel: Easel) {
-  (column, row) = app.viewport.cell_of(app.cursor)
+  (column, row) = app.view().cell_of(app.cursor)
   match app.tool {
     :dropper => frame.put(column, row, "+", tool_style)
     :needle(_) => frame.put(column, row, "▼", tool_style)
@@ -92,7 +93,28 @@ fn draw_tool(edit frame: Frame, app: App, easel: Easel) {
         draw_comb(edit frame, app.viewport, app.comb_going(direction), 0.0)
       }
     }
+    :paper(paper) => {
+      frame.put(column, row, "+", tool_style)
+      draw_outline(edit frame, app.view(), paper)
+    }
   }
+}
+
+// Draws in the cells that the paper's edges run through.
+fn draw_outline(edit frame: Frame, viewport: Viewport, paper: Paper) {
+  (first, last) = paper.corners()
+  (left, top) = viewport.cell_of(first)
+  (right, bottom) = viewport.cell_of(last)
+  for row in top + 1..bottom {
+    frame.put(left, row, "│", tool_style)
+    frame.put(right, row, "│", tool_style)
+  }
+
+  edge = "─".repeat(max(right - left - 1, 0))
+  frame.put(left, top, "┌{edge}", tool_style)
+  frame.put(right, top, "┐", tool_style)
+  frame.put(left, bottom, "└{edge}", tool_style)
+  frame.put(right, bottom, "┘", tool_style)
 }
 
 table tooth_glyph(direction: Direction) -> Str {
@@ -133,6 +155,7 @@ fn draw_shelf(edit frame: Frame, app: App, paints: Paints) {
     :dropper => "drop {gauge(app.drop_size + 1, drop_radii.size)}"
     :needle(_) => "needle"
     :comb => "comb {gauge(app.comb_size + 1, comb_spacings.size)}"
+    :paper(paper) => "{paper.shape.name}, size {paper.size}"
   }
 
   frame.append(" {tool.pad_end(10)}", Style { bold: true })
@@ -141,8 +164,24 @@ fn draw_shelf(edit frame: Frame, app: App, paints: Paints) {
 
 fn gauge(level: Int, levels: Int) -> Text { "●".repeat(level) + "○".repeat(levels - level) }
 
+// The keys stand out from their words, since the longest row only has room for single spaces.
+fn show_hints(tool: Tool) {
+  gap = if tool is :dropper { " " } else { "  " }
+  var runs = List<Run>()
+  for hint in hints(tool).split('|') {
+    (key, _) = hint.cut(' ')
+    if not runs.is_empty() { runs.push(Run { text: gap }) }
+    runs.push(Run { text: key })
+    runs.push(Run { text: hint[key.size..], style: muted })
+  }
+
+  ui.styled_text(runs, wraps: false)
+}
+
+// Each hint is a key and then its words. A row has to fit in 80 columns.
 table hints(tool: Tool) -> Str {
-  :dropper   => "←↑↓→ move  space drop  b brush  n needle  c comb  u undo  s save  ? help  q quit"
-  :needle(_) => "arrows pull the needle  n lift it  u undo  ? help"
-  :comb      => "arrows draw the comb across  +/- spacing  c put it down  u undo  ? help"
+  :dropper   => "←↑↓→ move|space drop|b brush|n needle|c comb|u undo|s save|P print|? help|q quit"
+  :needle(_) => "arrows pull the needle|n lift it|u undo|P print|? help"
+  :comb      => "arrows draw the comb across|+/- spacing|c put it down|u undo|P print|? help"
+  :paper(_)  => "←↑↓→ move|t turn|+/- size|enter print|esc/P put it away|? help"
 }
