@@ -5,7 +5,7 @@ import ./sheet { Ink, Palette }
 
 // Water comes first in each of these lists, and then the inks.
 // Light and dark inks alternate, since inks that follow each other make neighboring rings.
-table rgb_colors(palette: Palette) -> [Int; 7] {
+pub table rgb_colors(palette: Palette) -> [Int; 7] {
   :istanbul  => [0xdccba4, 0x1e3a6e, 0xfdf8ec, 0xb22c30, 0xe2a02a, 0x1c787c, 0x282026]
   :iznik     => [0xf3f0e6, 0x14307c, 0x3fb8b4, 0xc63a24, 0xa9cbe8, 0x1f6b45, 0xe9c46a]
   :tulip     => [0xf6e6d8, 0x8c1538, 0xf2a0b0, 0x3d6b3a, 0xf4cb52, 0x4d2252, 0xe2552f]
@@ -18,7 +18,7 @@ const textures: [Str; 7] = [" ", "█", "░", "▓", "·", "▒", "#"]
 
 pub data Paints { palette: Palette, support: ColorSupport }
 
-fn position(ink: Ink?) -> Int {
+pub fn position(ink: Ink?) -> Int {
   if ink is some(index) { index + 1 } else { 0 }
 }
 

@@ -1,4 +1,5 @@
 // The paper that a print is lifted on, and which part of the bath it covers.
+import ./flow { Point }
 import ./sheet { Direction, Spot, max_coordinate }
 
 // The size of a print, in pixels.
@@ -7,6 +8,8 @@ pub table Shape | columns: u16 | lines: u16 {
   tall          | 2480         | 3508
   square        | 2480         | 2480
 }
+
+pub fn Shape.pixel_count(self) -> Int { Int(@columns) * @lines }
 
 const short_side_pixels = 2480
 
@@ -58,4 +61,14 @@ pub fn Paper.corners(self) -> (Spot, Spot) {
   across = (@short_side() * @shape.columns).ceil_div(2 * short_side_pixels)
   down = (@short_side() * @shape.lines).ceil_div(2 * short_side_pixels)
   (Spot { x: @x - across, y: @y - down }, Spot { x: @x + across, y: @y + down })
+}
+
+// Returns the center of one of the print's pixels. They make a square grid around the paper's
+// center, which goes right and down as the screen's does.
+pub fn Paper.pixel_center(self, column: Size, line: Size) -> Point {
+  pitch = F64(@short_side()) / F64(short_side_pixels)
+  Point {
+    x: F64(@x) + (F64(column - @shape.columns / 2) + 0.5) * pitch,
+    y: F64(@y) + (F64(line - @shape.lines / 2) + 0.5) * pitch,
+  }
 }

@@ -4,8 +4,8 @@ import ./flow { Flow, Point, traced_ink }
 import ./sheet { Ink }
 import ./viewport { Viewport }
 
-const batch_size = 64
-const no_ink = -1
+pub const batch_size = 64
+pub const no_ink = -1
 
 // `pixels` goes line by line from the top, with none for bare water.
 pub data Picture { viewport: Viewport, pixels: List<Ink?> }
@@ -53,7 +53,7 @@ fn paint_batch(flows: [Flow], viewport: Viewport, start: Int) -> [Int; batch_siz
 //
 // A point that has found its drop is still rewound with the others, and its position is then
 // meaningless.
-simd fn trace_batch(
+pub simd fn trace_batch(
   flows: [Flow],
   take xs: [F64; batch_size],
   take ys: [F64; batch_size],
