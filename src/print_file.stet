@@ -1,0 +1,55 @@
+// Prints on disk. Each is a PNG in the working folder, and is written whole or not at all.
+import io
+import ./sheet_file { Occupied }
+
+const extension = ".png"
+
+// Where a print is to go. `doomed` is the file there that the marbler has agreed to lose.
+pub type Target { pub readonly path: Path, pub readonly doomed: io.Stat? }
+
+// Returns a target for a print that replaces nothing.
+pub fn Target.new(path: Path) -> Target {
+  claim result.path == path and result.doomed is none
+
+  Target { path, doomed: none }
+}
+
+// Call this only when the marbler has agreed to lose what's there now.
+pub fn Target.replacing(path: Path) -> Target {
+  claim if succeeds { result.path == path }
+
+  Target { path, doomed: io.stat_no_follow(path) }
+}
+
+// Returns the file for a name that was typed, or none if the name won't do.
+pub fn path_for_name(typed: Str) -> Path? {
+  name = typed.trim().trim_suffix(extension)
+  if name.is_empty() or name.contains("/") { return none }
+  file_name: Text = name + extension
+  path: Path = "./{file_name}"
+  path
+}
+
+pub fn is_taken(path: Path) -> Bool { io.exists(path) }
+
+// Saves a print if the name is free, or if it's still that of the doomed file. A print can take
+// minutes, and a yes from before it doesn't cover a file that has come or changed since.
+pub fn save(target: Target, png: [u8]) {
+  claim never uses files except [files.read, io.save, io.save_new]
+  claim before io.save_new(path, contents) { path == target.path and contents == png }
+  claim before io.save(path, contents) {
+    path == target.path
+      and contents == png
+      and target.doomed is not none
+      and last io.stat_no_follow(target.path) returned found
+      and found == target.doomed
+  }
+
+  claim if succeeds { io.save returned _ or io.save_new returned _ }
+
+  if target.doomed is not none and io.stat_no_follow(target.path) == target.doomed {
+    return io.save(target.path, png)
+  }
+
+  io.save_new(target.path, png) catch io.Error { reason: :exists, .. } { fail Occupied {} }
+}
