@@ -2,9 +2,15 @@
 import io
 import json
 import ./app { App, Command }
+import ./print { Print }
+import ./print_file { Target }
 import ./sheet { Sheet }
 import ./sheet_file { Occupied }
 import ./viewport { Cells }
+
+part printing
+
+const name_refusal = "Type a name that has no / in it."
 
 // The file that a sheet came from or was saved to. `held` is what was in it then, or none if it's
 // yet to be made, and `sheet_number` says which of the tray's sheets it belongs to.
@@ -17,6 +23,9 @@ pub type Dialog =
   | replace(Path)
   | choose(names: List<Text>, selected: Size)
   | unsaved
+  | name_print(Print, Text)
+  | replace_print(Print, Path)
+  | printing(Print, Target)
   | help
 
 // The ways to leave the sheet that's in the tray.
@@ -122,7 +131,9 @@ pub fn Desk.obey(edit self, command: Command) {
   if command is :clear { return @leave(:clear) }
 
   was_all_undone = @is_saved_sheet_all_undone()
+  is_laying = command is :lay_paper and @app.tool is :paper(_)
   @app.obey(command)
+  if is_laying { @ask_for_print_name() }
 
   // A new move on that water starts another sheet, and redo can't reach the saved one any more.
   if was_all_undone and command is not :undo | :redo and not @is_bare() { @home = none }
@@ -200,7 +211,7 @@ pub fn Desk.ask_for_name(edit self) {
 pub fn Desk.save_as(edit self, typed: Str) {
   name = typed.trim().trim_suffix(sheet_file.extension)
   if name.is_empty() or name.contains("/") {
-    @app.notice = "Type a name that has no / in it."
+    @app.notice = name_refusal
     return
   }
 

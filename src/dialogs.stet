@@ -3,7 +3,12 @@ import extra/term_ui as ui
 import extra/tui { Run, Style }
 import ./desk { Desk }
 import ./keys
+import ./print { Print }
+import ./print_file { Target }
 import ./sheet_file
+
+// This is wide enough for the three keys under the question.
+const replace_width = ui.Length.fixed(52)
 
 pub fn show(edit desk: Desk) {
   dialog = copy desk.dialog else return
@@ -19,6 +24,9 @@ pub fn show(edit desk: Desk) {
     :replace(path) => confirm_replacing(edit desk, path)
     :choose(names, selected) => choose_sheet(edit desk, names, selected)
     :unsaved => offer_to_save(edit desk)
+    :name_print(print, typed) => ask_for_print_name(edit desk, print, typed)
+    :replace_print(print, path) => confirm_printing_over(edit desk, print, path)
+    :printing(print, target) => make_print(edit desk, print, target)
     :help => show_help(edit desk)
   }
 }
@@ -44,7 +52,7 @@ fn ask_for_name(edit desk: Desk, take typed: Text) {
 fn confirm_replacing(edit desk: Desk, path: Path) {
   claim before sheet_file.save_over(replaced, _) { replaced == path and was_just_pressed('y') }
 
-  ui.dialog("replace", "Replace the file?", width: :fixed(52), gap: 1, () => {
+  ui.dialog("replace", "Replace the file?", width: replace_width, gap: 1, () => {
     ui.text("{path.display()} holds something else, which would be lost.")
     if ui.is_pressed(:char('y'), help: "replace it") { desk.save_over(path) }
     if ui.is_pressed(:char('n'), help: "use another name") { desk.ask_for_name() }
@@ -71,6 +79,50 @@ fn offer_to_save(edit desk: Desk) {
     if ui.is_pressed(:char('s'), help: "save it") { desk.save() }
     if ui.is_pressed(:char('d'), help: "discard it") { desk.discard() }
     footer(edit desk)
+  })
+}
+
+// Once a print is under way, going back loses it, and the last row says so.
+fn print_footer(edit desk: Desk, print: Print) {
+  if print.painted > 0 { call_off_footer(edit desk) } else { footer(edit desk) }
+}
+
+fn call_off_footer(edit desk: Desk) {
+  if ui.is_pressed(:escape, help: "go back") { desk.call_off_print() }
+  ui.key_help()
+}
+
+fn ask_for_print_name(edit desk: Desk, print: Print, take typed: Text) {
+  ui.dialog("name print", "Name the print", gap: 1, () => {
+    is_entered = ui.text_input("name", edit typed, placeholder: "a name, and then Enter")
+    desk.put_up(:name_print(print, typed))
+    if is_entered { desk.print_as(print, typed) }
+    print_footer(edit desk, print)
+  })
+}
+
+fn confirm_printing_over(edit desk: Desk, print: Print, path: Path) {
+  claim before Target.replacing(replaced) { replaced == path and was_just_pressed('y') }
+
+  ui.dialog("replace print", "Replace the file?", width: replace_width, gap: 1, () => {
+    ui.text("{path.display()} is already there, and would be lost.")
+    if ui.is_pressed(:char('y'), help: "replace it") { desk.print_over(print, path) }
+    if ui.is_pressed(:char('n'), help: "use another name") { desk.put_up(:name_print(print, "")) }
+    print_footer(edit desk, print)
+  })
+}
+
+fn make_print(edit desk: Desk, print: Print, target: Target) {
+  if ui.every("strip", 1ms) { desk.carry_on_printing(print, target) }
+
+  ui.dialog("printing", "Printing", gap: 1, () => {
+    ui.label(target.path.display())
+    ui.row(gap: 1, () => {
+      ui.progress_bar(print.painted, print.size())
+      ui.label("{100 * print.painted / print.size()}%", align: :right, width: :fixed(4))
+    })
+
+    call_off_footer(edit desk)
   })
 }
 

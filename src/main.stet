@@ -11,6 +11,7 @@ import ./app { App }
 import ./desk { Desk, found_nothing_to_lose }
 import ./dialogs
 import ./easel { Easel }
+import ./print_file { Target }
 import ./sheet { Sheet }
 import ./sheet_file
 import ./view
@@ -22,14 +23,23 @@ data Options {
 
 Options is cli.Cli { file as "FILE" }
 
-// Files are only written by the three functions whose claims say what they write, and a plain save
+// Files are only written by the four functions whose claims say what they write, and a plain save
 // only by the desk, whose claims say what it may replace.
-claim never uses files except [files.read, sheet_file.save, sheet_file.save_over, sheet_file.rescue]
-claim never uses sheet_file.save except [Desk.save_to]
+claim never uses files except [
+  files.read,
+  sheet_file.save,
+  sheet_file.save_over,
+  sheet_file.rescue,
+  print_file.save,
+]
 
-// Only these two questions can lead to losing anything, and each has a claim that it takes a yes.
+claim never uses sheet_file.save except [Desk.save_to]
+claim never uses print_file.save except [Desk.carry_on_printing]
+
+// Only these three questions can lead to losing anything, and each has a claim that it takes a yes.
 claim never uses Desk.discard except [dialogs.offer_to_save]
 claim never uses sheet_file.save_over except [dialogs.confirm_replacing]
+claim never uses Target.replacing except [dialogs.confirm_printing_over]
 
 // How long the screen has to close after a signal such as SIGTERM. Unsaved work is only kept after
 // that, and neither a painting nor a slow terminal has a limit.

@@ -1,0 +1,75 @@
+// Lifting a print: its name, the question about replacing a file, and making it. Each of those
+// dialogs carries the print so far, so closing the dialog is all that it takes to call it off.
+part of desk
+
+// Printing isn't saving. It leaves the sheet, its history and its file as they were.
+spec fn only_prints(before: Desk, after: Desk) -> Bool {
+  stays_with_sheet(before, after) and after.home == before.home
+}
+
+fn Desk.ask_for_print_name(edit self) {
+  claim only_prints(old self, self)
+  claim @dialog is some(:name_print(print, _)) and print.sheet == @app.tray.sheet
+
+  own_name = if @path()?.name() is some(name) { "{name}" } else { "" }
+  @dialog = :name_print(Print.of(@app.tray.sheet), own_name.trim_suffix(sheet_file.extension))
+}
+
+pub fn Desk.print_as(edit self, take print: Print, typed: Str) {
+  claim only_prints(old self, self)
+
+  path = print_file.path_for_name(typed) else {
+    @app.notice = name_refusal
+    return
+  }
+
+  is_taken = print_file.is_taken(path) catch e { return @report_unprinted(e) }
+  @dialog = if is_taken { :replace_print(print, path) } else { :printing(print, Target.new(path)) }
+}
+
+// Call this only when the marbler has agreed to lose what the file holds.
+pub fn Desk.print_over(edit self, take print: Print, path: Path) {
+  claim only_prints(old self, self)
+  claim before Target.replacing(replaced) { replaced == path }
+
+  target = Target.replacing(path) catch e { return @report_unprinted(e) }
+  @dialog = :printing(print, target)
+}
+
+// Paints another strip, or writes the file if there are no more.
+pub fn Desk.carry_on_printing(edit self, take print: Print, target: Target) {
+  claim only_prints(old self, self)
+  claim before print_file.save(to, png) {
+    to == target
+      and any Print.encode(encoded) returned file { encoded == old print and file == png }
+  }
+
+  if not print.is_done() {
+    print.paint_strip()
+    @dialog = :printing(print, target)
+    return
+  }
+
+  print_file.save(target, print.encode()) catch e {
+    return match e {
+      Occupied(_) => @dialog = :replace_print(print, target.path)
+      io.Error(problem) => @report_unprinted(problem)
+    }
+  }
+
+  @app.notice = "Printed {target.path.display()}"
+  @go_back()
+}
+
+pub fn Desk.call_off_print(edit self) {
+  claim only_prints(old self, self)
+
+  @app.notice = "Not printed: it was called off."
+  @go_back()
+}
+
+// This leaves out the name, since a long one would push the reason off the row.
+fn Desk.report_unprinted(edit self, problem: io.Error) {
+  @app.notice = "Not printed: {problem.reason.error()}"
+  @go_back()
+}

@@ -1,0 +1,159 @@
+// These tests lift prints through the keys, and read the files. They have the ticket's cases, but
+// the one for laying the paper is in src/keys.tests, and signals are in src/main.tests.
+import system { FakeDisk }
+import extra/term_ui as ui
+import ./png_reader { Image }
+import ./window { Window }
+
+with Fs, Disk, FileInfo, FileControl = FakeDisk.new()
+
+const escape = "\x1b"
+const name_question = "Name the print"
+const replace_question = "Replace the file?"
+const water = 0xdccba4
+const inks = [0x1e3a6e, 0xfdf8ec, 0xb22c30, 0xe2a02a, 0x1c787c]
+
+fn image_in(path: Path) -> Image { png_reader.decode(io.read(path)) }
+
+fn last_row(screen: Str) -> Text { screen.lines().last() else "" }
+
+// Expects every pixel to be water or one of these rings, which are a color and an outer radius,
+// going outward. An edge may be out by one pixel.
+fn expect_rings(image: Image, center: (Int, Int), rings: [(Int, Int)]) {
+  color_at = List.filled_by(5000, distance => {
+    rings.first_where(((_, radius)) => distance < radius)?.0 else water
+  })
+
+  var wrong = 0
+  for line in 0..image.lines {
+    for column in 0..image.columns {
+      (x, y) = (F64(column - center.0) + 0.5, F64(line - center.1) + 0.5)
+      distance = (x * x + y * y).sqrt().to_int_clamped()
+      color = image.color(column, line)
+      if color != color_at[max(distance - 1, 0)] and color != color_at[distance + 1] { wrong += 1 }
+    }
+  }
+
+  expect wrong == 0
+}
+
+// Types the keys, and lets the print that they start get partway.
+fn Window.start_printing(edit self, keys: Str) -> Text {
+  @session.send_keys(keys)
+  _ = @screen_in(0s)
+  @screen_in(1ms)
+}
+
+test "one drop prints as a disc in the middle, and the sheet stays unsaved" {
+  var window = Window {}
+  expect window.press("P").contains("nothing to print")
+  expect last_row(window.press(" P\rone\r")) == "Printed ./one.png"
+  image = image_in("one.png")
+  expect image.columns == 3508 and image.lines == 2480
+  expect_rings(image, (1754, 1240), [(inks[0], 310)])
+  expect Fs.files.keys() == ["one.png"] and window.press("q").contains("isn't saved")
+}
+
+test "five drops print as rings, on smaller square paper" {
+  var window = Window {}
+  _ = window.press("     Ptt-\rrings.png\r")
+  image = image_in("rings.png")
+  expect image.columns == 2480 and image.lines == 2480
+  rings = [(inks[4], 413), (inks[3], 585), (inks[2], 716), (inks[1], 827), (inks[0], 924)]
+  expect_rings(image, (1240, 1240), rings)
+}
+
+test "tall paper that was moved has the disc off its center" {
+  var window = Window {}
+  before = window.press(" ")
+  _ = window.press("PtLj")
+  window.session.resize(each((40, 30), (1, 1)))
+  _ = window.press("\roff\r")
+  image = image_in("off.png")
+  expect image.columns == 2480 and image.lines == 3508
+  expect_rings(image, (620, 1630), [(inks[0], 310)])
+
+  window.session.resize((80, 24))
+  expect window.press("").lines()[..22] == before.lines()[..22]
+}
+
+test "a reopened sheet gives the same print in another window, and is still saved" {
+  set_time_limit(120s)
+  var first = Window {}, second = Window { session: ui.Session.new((160, 48)) }
+  _ = first.press("bbbcjkPl\rf\r")
+  expect io.read("f.png").size < 2_000_000
+  _ = first.press("sf\r")
+
+  expect second.press("o\rP\r").contains("│ f ")
+  expect second.press("\r").contains("y replace it  n use another name  escape go back")
+  expect second.press("n").contains(name_question)
+  expect second.press("g\r").contains("istanbul  f.marble") and io.read("g.png") == io.read("f.png")
+  _ = second.press("q")
+  expect second.session.has_quit()
+}
+
+test "a sheet from before there was paper prints under its own name, and its file is left alone" {
+  saved = `{"palette":"istanbul","moves":[{"drop":{"center":{"x":0,"y":0},"radius":1250,"ink":0}}]}`
+  io.make_folders("art")
+  io.save("art/heart.marble", saved)
+  var window = Window {}
+  window.desk.start_on("art/heart.marble")
+  expect not window.press("P\r\r").contains("unsaved")
+  image = image_in("heart.png")
+  expect image.columns == 3508 and image.lines == 2480
+  _ = window.press("q")
+  expect window.session.has_quit() and io.read("art/heart.marble") == saved
+}
+
+test "progress shows, other keys are ignored, and Esc leaves the old file and no other" {
+  io.save("slow.png", "old")
+  var window = Window {}
+  expect window.press("bbbP\rslow\r").contains(replace_question)
+  before = copy window.desk.app.tray
+  expect window.start_printing("y").contains(" 2%")
+  expect window.start_printing(" uxqdsyn?P\r").contains(" 5%")
+  expect last_row(window.press(escape)) == "Not printed: it was called off."
+  expect window.desk.dialog is none and window.desk.app.tray == before
+  expect Fs.files.keys() == ["slow.png"] and io.read("slow.png") == "old"
+}
+
+test "only y replaces a file, even one that comes or changes while the print is being made" {
+  was_there = each(true, false)
+  if was_there { io.save("a.png", "old") }
+  var window = Window {}
+  _ = window.start_printing(" P\ra\r" + if was_there { "y" } else { "" })
+  io.save("a.png", "newcomer")
+  expect window.press("").contains(replace_question)
+  expect window.press("\r sdq").contains(replace_question) and io.read("a.png") == "newcomer"
+
+  answer = each("y", "nb\r", escape)
+  row = last_row(window.press(answer))
+  expect (io.read("a.png") == "newcomer") == (answer != "y")
+  match answer {
+    "y" => expect row == "Printed ./a.png" and image_in("a.png").columns == 3508
+    "nb\r" => expect row == "Printed ./b.png" and image_in("b.png").columns == 3508
+    else => expect row.starts_with("Not printed") and Fs.files.size == 1
+  }
+}
+
+test "a name that won't do is refused, and backing out of it leaves the paper laid" {
+  var window = Window {}
+  screen = window.press(" P\r{each("a/b", "", " ", ".png")}\r")
+  expect screen.contains(name_question) and last_row(screen).starts_with("Type a name")
+  expect last_row(window.press(escape)).starts_with("←↑↓→") and Fs.files.is_empty()
+
+  _ = window.press("Pll ")
+  expect window.desk.app.tray.sheet.moves is [:drop(first), :drop(second)]
+    and first.center == second.center
+  _ = window.press("P")
+  expect window.desk.app.tool is :paper(paper) and paper.x == 0 and paper.y == 0
+}
+
+test "with the disk full, printing says why it failed, and leaves no file and the same sheet" {
+  var window = Window {}
+  _ = window.press(" ")
+  before = copy window.desk.app.tray
+  Fs.free_bytes = each(0, 10_000)
+  expect last_row(window.press("P\r{"long".repeat(30)}\r")) == "Not printed: the disk is full"
+  expect Fs.files.is_empty() and window.desk.app.tray == before and window.desk.dialog is none
+}
