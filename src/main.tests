@@ -145,6 +145,22 @@ test "a hangup at the question about clearing keeps the sheet" {
   expect moves_in("rescued-1.marble") == 3
 }
 
+test "Ctrl-C or a signal calls a print off, and the sheet is kept with its paper" {
+  run_as_written()
+  io.save("a.png", "old")
+  Stdin.after(1s, " Pt\ra\ry")
+
+  // A strip begins each millisecond. A fake read that took its usual 2 ms would always time out,
+  // even with a key waiting, which test/print.py shows that a real one doesn't.
+  sim.set_max_delay(0ms)
+  signal: SignalKind? = each(none, some(SignalKind.term), some(SignalKind.hup))
+  if signal is some(kind) { Signals.after(1005ms, kind) } else { Stdin.after(1005ms, "\x03") }
+  _ = main()
+  expect Stdout.out.contains("Printing") and io.read("a.png") == "old"
+  expect io.list_names(".") == ["a.png", "rescued-1.marble"]
+  expect sheet_file.load("rescued-1.marble").paper.shape is :tall
+}
+
 test "a signal keeps a saved sheet only if its file no longer holds it" {
   run_as_written()
   Stdin.after(1s, " sone\rq")

@@ -1,0 +1,142 @@
+#!/usr/bin/env python3
+"""Prints from the built program, PROGRAM, on a terminal of its own.
+
+It reads the prints with zlib, and times what only a real clock can show.
+"""
+import fcntl
+import json
+import os
+import pty
+import re
+import select
+import signal
+import struct
+import tempfile
+import termios
+import time
+import zlib
+
+PROGRAM = os.path.abspath(os.environ["PROGRAM"])
+STYLE = re.compile(rb"\x1b\[[0-9;:]*m")
+
+# The ticket says "about a second". This leaves room for a busy machine.
+PROMPTLY = 2
+
+
+class Tray:
+    def __init__(self, *arguments, size=(80, 24), **settings):
+        self.pid, self.terminal = pty.fork()
+        if self.pid == 0:
+            fcntl.ioctl(0, termios.TIOCSWINSZ, struct.pack("4H", size[1], size[0], 0, 0))
+            os.execve(PROGRAM, [PROGRAM, *arguments], {"TERM": "xterm-256color", **settings})
+        self.press("", "q quit")
+
+    def read(self):
+        if not select.select([self.terminal], [], [], 0.02)[0]:
+            return b""
+        try:
+            return os.read(self.terminal, 1 << 16)
+        except OSError:  # The program has ended.
+            return b""
+
+    def press(self, keys, text):
+        """Types the keys, and returns how many seconds it took for the text to be drawn."""
+        start, output = time.monotonic(), b""
+        os.write(self.terminal, keys.encode())
+        while text.encode() not in STYLE.sub(b"", output):
+            assert time.monotonic() - start < 120, f"{text!r} didn't show after {keys[-20:]!r}"
+            output = output[-4096:] + self.read()
+        return time.monotonic() - start
+
+    def wait(self, seconds):
+        """Returns the exit code, or minus the signal that ended it."""
+        deadline = time.monotonic() + seconds
+        while time.monotonic() < deadline:
+            pid, status = os.waitpid(self.pid, os.WNOHANG)
+            if pid:
+                return os.waitstatus_to_exitcode(status)
+            self.read() if self.terminal else time.sleep(0.02)
+        os.kill(self.pid, signal.SIGKILL)
+        raise AssertionError("it didn't end")
+
+    def quit(self):
+        os.write(self.terminal, b"q")
+        assert self.wait(120) == 0
+
+    def close_terminal(self):
+        os.close(self.terminal)
+        self.terminal = None
+
+
+def contents(name):
+    with open(name, "rb") as file:
+        return file.read()
+
+
+def read_print(name):
+    """Returns a print's size, its palette and its pixels."""
+    data, at, chunks = contents(name), 8, {}
+    assert data[:8] == b"\x89PNG\r\n\x1a\n"
+    while at < len(data):
+        end = at + 8 + int.from_bytes(data[at:at + 4], "big")
+        assert zlib.crc32(data[at + 4:end]) == int.from_bytes(data[end:end + 4], "big")
+        chunks[data[at + 4:at + 8]] = data[at + 8:end]
+        at = end + 4
+
+    columns, lines = struct.unpack(">II", chunks[b"IHDR"][:8])
+    assert chunks[b"pHYs"] == struct.pack(">IIB", 11811, 11811, 1)
+    pixels = zlib.decompress(chunks[b"IDAT"])
+    assert len(pixels) == lines * (columns + 1)
+    return (columns, lines), chunks[b"PLTE"], pixels
+
+
+def a_print_is_the_same_on_any_terminal():
+    tray = Tray(COLORTERM="truecolor")
+    tray.press("bbbcjkPl\rf\r", "Printed ./f.png")
+    tray.press("sf\r", "Saved ./f.marble")
+    tray.quit()
+    size, palette, pixels = read_print("f.png")
+    assert size == (3508, 2480) and palette.startswith(bytes.fromhex("dccba4 1e3a6e"))
+    assert 3 <= len(set(pixels)) and max(pixels) <= 6 and len(contents("f.png")) < 2_000_000
+
+    tray = Tray("f", size=(160, 48), NO_COLOR="1")
+    tray.press("P\r\r", "Replace the file?")
+    tray.press("ng\r", "Printed ./g.png")
+    tray.quit()
+    assert read_print("g.png") == (size, palette, pixels)
+
+
+def a_slow_print_is_called_off():
+    with open("slow.png", "wb") as file:
+        file.write(b"old")
+
+    endings = [
+        (lambda tray: os.kill(tray.pid, signal.SIGTERM), -signal.SIGTERM),
+        (lambda tray: os.write(tray.terminal, b"\x03"), 130),
+        (Tray.close_terminal, -signal.SIGHUP),
+    ]
+
+    kept = []
+    for end, code in endings:
+        tray = Tray()
+        tray.press("bbbn" + "HKLJ" * 100 + "P\rslow\r", "Replace the file?")
+        tray.press("y", " 1%")
+
+        # Esc doesn't have to wait for a strip for each key that's ahead of it.
+        assert tray.press(" " * 200 + "\x1b", "Not printed") < PROMPTLY
+        assert sorted(os.listdir()) == kept + ["slow.png"] and contents("slow.png") == b"old"
+
+        tray.press("P\rslow\ry", " 1%")
+        end(tray)
+        assert tray.wait(PROMPTLY) == code
+        kept.append(f"rescued-{len(kept) + 1}.marble")
+        assert sorted(os.listdir()) == kept + ["slow.png"] and contents("slow.png") == b"old"
+        moves = json.loads(contents(kept[-1]))["moves"]
+        assert len(moves) == 4 and len(moves[3]["pull"]) == 2001
+
+
+for check in [a_print_is_the_same_on_any_terminal, a_slow_print_is_called_off]:
+    with tempfile.TemporaryDirectory(dir=".") as folder:
+        os.chdir(folder)
+        check()
+        os.chdir("..")
