@@ -9,8 +9,8 @@ import ./png
 import ./sheet { Ink, Sheet }
 
 // A strip rewinds about this many pixels through one flow each, which takes one core up to a tenth
-// of a second. So a longer history has shorter strips, and Esc is seen as soon.
-const work_in_a_strip = 30_000_000
+// of a second. So a longer history has shorter strips, and Esc never waits long.
+const work_in_a_strip = 10_000_000
 
 // What else a pixel costs, counted in flows.
 const work_in_a_pixel = 50

@@ -110,8 +110,8 @@ test "progress shows, other keys are ignored, and Esc leaves the old file and no
   var window = Window {}
   expect window.press("bbbP\rslow\r").contains(replace_question)
   before = copy window.desk.app.tray
-  expect window.start_printing("y").contains(" 2%")
-  expect window.start_printing(" uxqdsyn?P\r").contains(" 5%")
+  expect window.start_printing("y").contains(" 0%")
+  expect window.start_printing(" uxqdsyn?P\r").contains(" 1%")
   expect last_row(window.press(escape)) == "Not printed: it was called off."
   expect window.desk.dialog is none and window.desk.app.tray == before
   expect Fs.files.keys() == ["slow.png"] and io.read("slow.png") == "old"
