@@ -150,7 +150,27 @@ fn Marbler.open(edit self, edit folder: Folder) {
   @labels = List.filled(@at + 1, @newest_label)
 }
 
+// Lays the paper, turned or not, and backs out of the print's name.
+fn Marbler.lay_paper(edit self, folder: Folder) {
+  if @sheet.moves.is_empty() {
+    @notice = "There's nothing to print"
+    return
+  }
+
+  is_turned = Sim.below(2) == 1
+  @press(if is_turned { "t\r" } else { "\r" })
+  if is_turned {
+    @sheet.paper = @sheet.paper.turned()
+    @note_step(@labels[@at])
+  }
+
+  _ = @answer(folder, "Name the print", [escape])
+}
+
 fn Marbler.act(edit self, edit folder: Folder, key: Char) {
+  // Paper that's only in hand makes no difference to any other command.
+  if key != 'P' and not @sheet.moves.is_empty() and Sim.below(4) == 3 { @press("Pt+l") }
+
   @press("{key}")
   @notice = match key {
     'u' if @at == 0 => "There's nothing to undo"
@@ -161,6 +181,7 @@ fn Marbler.act(edit self, edit folder: Folder, key: Char) {
   match key {
     ' ' => @note_drop()
     'p' => @note_step(@labels[@at])
+    'P' => @lay_paper(folder)
     'x' => if not @sheet.moves.is_empty() and @leave(edit folder) {
       @sheet.moves.clear()
       @notice = "The bath is clear"
@@ -210,7 +231,7 @@ fn meddle(edit folder: Folder) {
 
 // Runs of keys get further than single ones would.
 const key_runs: [Str] = [
-  " ", " ", " s", "p", "x", "x ", "u", "uu", "uu ", "r", "rr", "s", "S", "o", "q",
+  " ", " ", " s", "p", "x", "x ", "u", "uu", "uu ", "r", "rr", "s", "S", "o", "q", "P",
 ]
 
 test "no work is lost and no sheet is saved over without a yes, whatever two marblers do" (

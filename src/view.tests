@@ -191,7 +191,7 @@ test "? shows all of the help on an ordinary terminal, and no key marbles behind
   expect screen_after("? b?") == screen_after("")
 }
 
-type Stroke = Int where 0 <= it < 24
+type Stroke = Int where 0 <= it < 27
 type Side = Int where 0 <= it <= 14
 
 test "whatever was typed, in any window, undo brings back the picture from before a drop" (
@@ -199,10 +199,10 @@ test "whatever was typed, in any window, undo brings back the picture from befor
 ) {
   var window = Window {}
   for (stroke, columns, rows) in strokes.first_items(30) {
-    if stroke == 23 {
+    if stroke == 26 {
       window.session.resize((columns, rows))
     } else {
-      window.session.send_keys(" hjklHJKL3+-bnncurxp ns"[stroke..stroke + 1].replace("x", "xd"))
+      window.session.send_keys(" hjklHJKL3+-bnncurxp nsPPt"[stroke..stroke + 1].replace("x", "xd"))
     }
 
     _ = window.screen_in(10ms)
@@ -224,8 +224,9 @@ test "undo and redo bring back the sheet and the picture from each side of every
   var seen: List<(Sheet, Picture?)> = [(Sheet.blank(), window.easel.picture)], at = 0
   var is_pulling = false
   for stroke in strokes.first_items(30) {
-    key = " hjklHJKL3+-bnnccuuurrxp"[stroke..stroke + 1]
-    _ = window.press(key.replace("x", "xd"))
+    // P lays the paper as it was, and t lays it turned.
+    key = " hjklHJKL3+-bnnccuuurrxpPtt"[stroke..stroke + 1]
+    _ = window.press(key.replace("x", "xd").replace("P", "P\r\x1b").replace("t", "Pt\r\x1b"))
     now = (window.desk.app.tray.sheet, window.easel.picture)
     if key == "u" {
       at = max(at - 1, 0)
