@@ -182,6 +182,13 @@ pub fn App.obey(edit self, command: Command) {
       and is_step_for(old self, command, step)
   }
 
+  // The paper moves no ink, and not the cursor.
+  claim if command is :toggle_paper | :lay_paper | :lift_tool
+      or ((old @tool) is :paper(_) and works_on_paper(command)) {
+    @tray.sheet.moves == old @tray.sheet.moves
+      and if (old self).is_fitted() { @cursor == old @cursor and @viewport == old @viewport }
+  }
+
   // Clearing starts a sheet whose number is new, and other work stays on the same sheet.
   claim @clearings >= old @clearings
   claim if command is :clear and not is_idle(old self, command) {
@@ -342,4 +349,28 @@ pub fn undo_takes_back_a_whole_pull(before: App, route: [(Direction, Pace)]) -> 
 
   if app.tray.sheet != before.tray.sheet { app.obey(:undo) }
   app.tray.sheet == before.tray.sheet
+}
+
+// Taking the paper, placing it and laying it never moves the ink or the cursor, and afterward the
+// view is as it was.
+pub fn paper_leaves_the_bath_alone(before: App, commands: [Command], is_laid: Bool) -> Bool {
+  proved require before.is_fitted() and before.tool is not :paper(_)
+
+  claim result
+
+  var app = copy before
+  app.obey(:toggle_paper)
+  for command in commands {
+    invariant app.tray == before.tray and app.cursor == before.cursor
+    invariant app.viewport == before.viewport
+
+    is_adjustment = command is :go(_, _) | :resize_tool(_) | :turn_paper
+    if is_adjustment and app.tool is :paper(_) { app.obey(command) }
+  }
+
+  app.obey(if is_laid { :lay_paper } else { :lift_tool })
+  app.tray.sheet.moves == before.tray.sheet.moves
+    and (is_laid or app.tray == before.tray)
+    and app.cursor == before.cursor
+    and app.view() == before.view()
 }

@@ -66,6 +66,13 @@ pub fn Paper.corners(self) -> (Spot, Spot) {
 // Returns the center of one of the print's pixels. They make a square grid around the paper's
 // center, which goes right and down as the screen's does.
 pub fn Paper.pixel_center(self, column: Size, line: Size) -> Point {
+  // Multiplying by twice the short side's 2,480 pixels makes the coordinates whole numbers.
+  claim if column < @shape.columns and line < @shape.lines {
+    x = 4960 * @x + (2 * column + 1 - @shape.columns) * 2500 * @size
+    y = 4960 * @y + (2 * line + 1 - @shape.lines) * 2500 * @size
+    (4960.0 * result.x - F64(x)).abs() <= 0.01 and (4960.0 * result.y - F64(y)).abs() <= 0.01
+  }
+
   pitch = F64(@short_side()) / F64(short_side_pixels)
   Point {
     x: F64(@x) + (F64(column - @shape.columns / 2) + 0.5) * pitch,
