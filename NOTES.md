@@ -87,6 +87,7 @@
   `.png` is added unless it already ends so. An empty name, `.png` alone or one with `/` is refused.
 - If the name is taken, before the print is made or by the time it's done, that's asked about. `n`
   asks for another name, starting from nothing, and a print that's done isn't made again.
+- A print isn't written through a link, or over a folder or a pipe, even after `y`.
 - While a print is being made, Esc calls it off within about a second, and other keys are ignored.
   Ctrl-C, a signal or a closed terminal calls it off too. The last row then names the file, or says
   why there's none.
