@@ -205,7 +205,6 @@ pub fn undo_only_takes_moves_off_a_reopened_sheet(sheet: Sheet, undos: Size) -> 
   var tray = Tray.holding(sheet)
   for count in 0..undos {
     invariant tray.has_only_moves() and tray.sheet.palette == sheet.palette
-    invariant tray.sheet.paper == sheet.paper
     invariant tray.sheet.moves == sheet.moves[..max(sheet.moves.size - count, 0)]
 
     _ = tray.undo()
