@@ -1,10 +1,10 @@
 # Notes
 
 ## Open questions about the spec
-- Does a `y` at "Replace the file?" cover a file that changes while the print is being made? Here it
-  doesn't. A print can take minutes, so the question is asked again about what's there by then.
-- Is a bath "empty" for `P` if it has been combed, but has no ink? Here it isn't, as for `x` and `q`,
-  so it gives a print of bare water.
+- What should `--print` do if the print's name is taken? Rule 9 takes a `y`, and it reads no keys. So
+  here the file is kept, and that sheet counts as not printed. To print it afresh, remove the old print.
+- What's the exit code when Ctrl-C or a signal stops `--print`? Here it ends by that signal, and not
+  with 1, so that a script that runs it stops too.
 
 ## Rules that must always hold
 1. Inks never blend. Each spot of the bath shows one ink that I dropped, or bare water.
@@ -21,6 +21,8 @@
 8. A print depends only on the sheet, never on the window or terminal. Each pixel is bare water or the
    one ink at its center, from the full history, as on the screen.
 9. A print is written whole or not at all, and replaces no file unless I press `y`.
+10. A print made by `--print` has just the pixels that the tray would give that sheet.
+11. Printing by `--print` never changes, starts or rescues a sheet.
 
 ## Other rules
 - The bath has no walls, so ink can be pushed off the screen.
@@ -68,7 +70,8 @@
 
 ## The paper and the print
 - `P` takes the paper from where it was last laid, and puts down the needle or comb. In an empty bath
-  it only says that there's nothing to print.
+  it only says that there's nothing to print. A bath that has been combed but has no ink isn't empty,
+  as for `x` and `q`, so it gives a print of bare water.
 - The paper is wide, tall or square, and its print is 3508 by 2480, 2480 by 3508 or 2480 by 2480
   pixels. Its short side is 1, 2, 3, 4, 5, 6, 8, 12 or 16 widths of a drop of the starting size.
   Turning and sizing keep its center.
@@ -87,8 +90,24 @@
   `.png` is added unless it already ends so. An empty name, `.png` alone or one with `/` is refused.
 - If the name is taken, before the print is made or by the time it's done, that's asked about. `n`
   asks for another name, starting from nothing, and a print that's done isn't made again.
+- A `y` doesn't cover a file that changes while the print is being made. The question is asked again
+  about what's there by then.
 - A print isn't written through a link, or over a folder or a pipe, even after `y`.
 - While a print is being made, Esc calls it off within about a second, and other keys are ignored.
   Ctrl-C, a signal or a closed terminal calls it off too. The last row then names the file, or says
   why there's none.
 - Printing isn't saving. The sheet keeps its own file, and an unsaved sheet stays unsaved.
+
+## Printing from the command line
+- `--print` prints the saved sheets that it names, in order, with no tray, keys or terminal. Each name
+  stands for the file that it would open, and is read when its turn comes.
+- Each print has the sheet's saved paper and palette, and the name that the tray would offer. As it's
+  written, one line such as `Printed ./heart.png` goes to standard output. If that line can't be
+  written, standard error says so, and the print still counts.
+- A sheet gets no print if it's missing, unreadable, not a sheet or without moves, or if its print's
+  name is refused or taken, even by an earlier print of the same run. One line on standard error
+  names each sheet that isn't printed and says why, and the rest are still printed.
+- The exit code is 0 if every sheet was printed, and otherwise 1. It's 2 for `--print` with no name,
+  and for two names without it.
+- Ctrl-C or a signal stops it within about a second. Finished prints stay, and the sheets that are
+  left are named as called off.
