@@ -66,6 +66,26 @@ pub fn Image.color(self, column: Int, line: Int) -> Int {
   @colors[@filtered[line * (@columns + 1) + 1 + column]]
 }
 
+// Expects every pixel to be water or one of these rings, which are a color and an outer radius,
+// going outward. An edge may be out by one pixel.
+pub fn Image.expect_rings(self, center: (Int, Int), rings: [(Int, Int)], water: Int) {
+  color_at = List.filled_by(5000, distance => {
+    rings.first_where(((_, radius)) => distance < radius)?.0 else water
+  })
+
+  var wrong = 0
+  for line in 0..@lines {
+    for column in 0..@columns {
+      (x, y) = (F64(column - center.0) + 0.5, F64(line - center.1) + 0.5)
+      distance = (x * x + y * y).sqrt().to_int_clamped()
+      color = @color(column, line)
+      if color != color_at[max(distance - 1, 0)] and color != color_at[distance + 1] { wrong += 1 }
+    }
+  }
+
+  expect wrong == 0
+}
+
 fn number_at(bytes: [u8], at: Int) -> Int { bytes.be32(at) else panic("it's cut short") }
 
 // Reads a PNG, which has to be whole and marked as 300 dots to the inch.

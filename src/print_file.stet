@@ -21,6 +21,13 @@ pub fn Target.replacing(path: Path) -> Target {
   Target { path, doomed: io.stat_no_follow(path) }
 }
 
+// Returns the name that's offered for a sheet's print, which is its own without folder or
+// `.marble`.
+pub fn offered_name(sheet_path: Path) -> Text {
+  name = sheet_path.name() else return ""
+  "{name}".trim_suffix(sheet_file.extension)
+}
+
 // Returns the file for a name that was typed, or none if the name won't do.
 pub fn path_for_name(typed: Str) -> Path? {
   name = typed.trim().trim_suffix(extension)

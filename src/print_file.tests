@@ -4,6 +4,11 @@ import tasks
 
 with Fs, Disk, FileInfo, FileControl = FakeDisk.new()
 
+test "the name that's offered is the sheet's own, without folder or .marble" {
+  expect offered_name("a.b.marble") == "a.b" and offered_name("art/a.b.marble") == "a.b"
+  expect offered_name("../old") == "old" and offered_name("art/.marble") == ""
+}
+
 test ".png is added to a name unless it already ends so" {
   expect path_for_name(each("a.b", "a.b.png", " a.b "))?.display() == "./a.b.png"
   expect path_for_name(each("", " ", ".png", "a/b", "../a", "/a.png")) is none

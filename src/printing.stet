@@ -11,8 +11,8 @@ fn Desk.ask_for_print_name(edit self) {
   claim only_prints(old self, self)
   claim @dialog is some(:name_print(print, _)) and print.sheet == @app.tray.sheet
 
-  own_name = if @path()?.name() is some(name) { "{name}" } else { "" }
-  @dialog = :name_print(Print.of(@app.tray.sheet), own_name.trim_suffix(sheet_file.extension))
+  offered = if @path() is some(path) { print_file.offered_name(path) } else { "" }
+  @dialog = :name_print(Print.of(@app.tray.sheet), offered)
 }
 
 pub fn Desk.print_as(edit self, take print: Print, typed: Str) {

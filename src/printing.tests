@@ -17,26 +17,6 @@ fn image_in(path: Path) -> Image { png_reader.decode(io.read(path)) }
 
 fn last_row(screen: Str) -> Text { screen.lines().last() else "" }
 
-// Expects every pixel to be water or one of these rings, which are a color and an outer radius,
-// going outward. An edge may be out by one pixel.
-fn expect_rings(image: Image, center: (Int, Int), rings: [(Int, Int)]) {
-  color_at = List.filled_by(5000, distance => {
-    rings.first_where(((_, radius)) => distance < radius)?.0 else water
-  })
-
-  var wrong = 0
-  for line in 0..image.lines {
-    for column in 0..image.columns {
-      (x, y) = (F64(column - center.0) + 0.5, F64(line - center.1) + 0.5)
-      distance = (x * x + y * y).sqrt().to_int_clamped()
-      color = image.color(column, line)
-      if color != color_at[max(distance - 1, 0)] and color != color_at[distance + 1] { wrong += 1 }
-    }
-  }
-
-  expect wrong == 0
-}
-
 // Types the keys, and lets the print that they start get partway.
 fn Window.start_printing(edit self, keys: Str) -> Text {
   @session.send_keys(keys)
@@ -50,7 +30,7 @@ test "one drop prints as a disc in the middle, and the sheet stays unsaved" {
   expect last_row(window.press(" P\rone\r")) == "Printed ./one.png"
   image = image_in("one.png")
   expect image.columns == 3508 and image.lines == 2480
-  expect_rings(image, (1754, 1240), [(inks[0], 310)])
+  image.expect_rings((1754, 1240), [(inks[0], 310)], water)
   expect Fs.files.keys() == ["one.png"] and window.press("q").contains("isn't saved")
 }
 
@@ -60,7 +40,7 @@ test "five drops print as rings, on smaller square paper" {
   image = image_in("rings.png")
   expect image.columns == 2480 and image.lines == 2480
   rings = [(inks[4], 413), (inks[3], 585), (inks[2], 716), (inks[1], 827), (inks[0], 924)]
-  expect_rings(image, (1240, 1240), rings)
+  image.expect_rings((1240, 1240), rings, water)
 }
 
 test "tall paper that was moved has the disc off its center" {
@@ -71,7 +51,7 @@ test "tall paper that was moved has the disc off its center" {
   _ = window.press("\roff\r")
   image = image_in("off.png")
   expect image.columns == 2480 and image.lines == 3508
-  expect_rings(image, (620, 1630), [(inks[0], 310)])
+  image.expect_rings((620, 1630), [(inks[0], 310)], water)
 
   window.session.resize((80, 24))
   expect window.press("").lines()[..22] == before.lines()[..22]
