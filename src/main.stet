@@ -1,6 +1,6 @@
 // marble
 //
-// Turns the terminal into a paper marbling tray.
+// Turns the terminal into a paper marbling tray, or prints saved sheets.
 import cli
 import io
 import json
@@ -11,6 +11,7 @@ import ./app { App }
 import ./desk { Desk, found_nothing_to_lose }
 import ./dialogs
 import ./easel { Easel }
+import ./print_command
 import ./print_file { Target }
 import ./sheet { Sheet }
 import ./sheet_file
@@ -18,10 +19,13 @@ import ./view
 
 // A paper marbling tray. Drop inks, and pull a needle or a comb through them.
 data Options {
-  file: cli.File?,  // a sheet to open or to start, such as heart or art/heart.marble
+  files: List<cli.File>,  // a sheet to open or to start, such as heart or art/heart.marble
+  print: Bool,            // print each saved FILE as a new PNG in this folder, without the tray
 }
+  where print or files.size <= 1, "only one FILE can be opened, though --print takes several",
+    not print or files.size > 0, "--print needs the name of a sheet"
 
-Options is cli.Cli { file as "FILE" }
+Options is cli.Cli { files as "FILE" }
 
 // Files are only written by the four functions whose claims say what they write, and a plain save
 // only by the desk, whose claims say what it may replace.
@@ -34,7 +38,7 @@ claim never uses files except [
 ]
 
 claim never uses sheet_file.save except [Desk.save_to]
-claim never uses print_file.save except [Desk.carry_on_printing]
+claim never uses print_file.save except [Desk.carry_on_printing, print_command.run]
 
 // Only these three questions can lead to losing anything, and each has a claim that it takes a yes.
 claim never uses Desk.discard except [dialogs.offer_to_save]
@@ -89,8 +93,12 @@ fn main() -> u8 {
   claim after run_on_screen(state) failed _ { is_looked_after(state.desk) }
 
   options = cli.read<Options>("marble") catch e { return cli.report(e) }
+  if options.print {
+    return print_command.run(options.files.map(file => file.path()))
+  }
+
   var state = State { desk: Desk.new(App.new(u64(Random.below(1 << 32)))), easel: Easel.new() }
-  if options.file is some(file) {
+  if options.files.first() is some(file) {
     path = sheet_file.path_for_argument(file.path()) catch e {
       return io.report(1, "marble: can't open {file}: {e}")
     }

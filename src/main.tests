@@ -198,6 +198,25 @@ test "a sheet that can't be kept is printed" {
   expect main() == 130 and Stdout.out.contains(`"radius":1250`)
 }
 
+test "--print needs no terminal, reads no keys, and leaves the sheet as it was" {
+  run_as_written()
+  play([], " sone\rq")
+  saved = io.read("one.marble")
+  Stdout.out.clear()
+  Terminal.attached = false
+  Stdin.after(0s, "\x03")
+  Env.arguments = ["--print", "one"]
+  expect main() == 0 and Stdout.out == "Printed ./one.png\n" and Log.lines.is_empty()
+  expect io.list_names(".") == ["one.marble", "one.png"] and io.read("one.marble") == saved
+}
+
+test "--print with no name, and two names without it, are usage errors" {
+  (line, complaint) = each(("--print", "needs the name"), ("one two", "only one FILE"))
+  Env.arguments = line.words().map(word => "{word}")
+  expect main() == 2 and Log.lines is [message] and message.contains(complaint)
+  expect Fs.files.is_empty() and Stdout.out.is_empty()
+}
+
 // A terminal that takes this long over each frame. It stands in for a slow painting too, since
 // computing takes no simulated time.
 type SlowStdout { delay: Duration }

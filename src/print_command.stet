@@ -1,0 +1,56 @@
+// `marble --print`, which prints saved sheets with no tray. There's nobody to ask, so it replaces
+// nothing.
+import io
+import json
+import printf
+import ./print { Print }
+import ./print_file { Target }
+import ./sheet_file { Occupied }
+
+type Refusal = no_moves | no_name | taken(Path)
+
+// Prints the sheets that these names on the command line stand for, and returns the exit code.
+pub fn run(names: [Path]) -> u8 {
+  var code: u8 = 0
+  for name in names {
+    printed = print_sheet(name) catch e {
+      reason: LogLine = match e {
+        io.Error(problem) => "{problem}"
+        json.Error(problem) => "it isn't a marbled sheet: {problem}"
+        Refusal(:no_moves) => "it has no moves"
+        Refusal(:no_name) => "its print would have no name"
+        Refusal(:taken(path)) => "{path} is already there"
+      }
+
+      code = io.report(1, "marble: can't print {name}: {reason}")
+      continue
+    }
+
+    announce(printed)
+  }
+
+  code
+}
+
+// Returns the file that was written.
+fn print_sheet(name: Path) -> Path {
+  source = sheet_file.path_for_argument(name)
+  sheet = sheet_file.load(source)
+  if sheet.moves.is_empty() { fail Refusal.no_moves }
+
+  // Saving would refuse a name that's taken too, but only after minutes of painting.
+  path = print_file.path_for_name(print_file.offered_name(source)) else fail Refusal.no_name
+  if print_file.is_taken(path) { fail Refusal.taken(path) }
+
+  var print = Print.of(sheet)
+  while not print.is_done() { print.paint_strip() }
+
+  print_file.save(Target.new(path), print.encode()) catch Occupied {} { fail Refusal.taken(path) }
+  path
+}
+
+// The other sheets are still printed if nobody is reading, as after `| head`.
+fn announce(printed: Path) {
+  line = "Printed {printf.replace_control_chars(printed.display())}\n"
+  io.write_stdout(line) catch e { Log.line("marble: printed {printed}, but can't say so: {e}") }
+}
