@@ -5,6 +5,7 @@ import cli
 import io
 import json
 import screen_io { ScreenIo }
+import sockets
 import terminal
 import extra/term_ui as ui
 import ./app { App }
@@ -49,6 +50,9 @@ claim never uses Target.replacing except [dialogs.confirm_printing_over]
 // that, and neither a painting nor a slow terminal has a limit.
 const time_to_stop = forever
 
+// How long `--print` has to call off its print, and remove a file that's half written.
+const time_to_stop_printing = 1s
+
 type State { desk: Desk, easel: Easel }
 
 // Takes over the terminal, runs the view until it ends, and then puts the terminal back. Returns
@@ -68,6 +72,17 @@ fn run_on_screen(edit state: State) -> u8 {
     :quit => 0
     :interrupted => 130  // as a shell reports Ctrl-C
   }
+}
+
+// Prints saved sheets with no tray, and returns the exit code.
+fn print_until_signal(names: [Path]) -> u8 {
+  (code, received) = sockets.until_signal(
+    [:int, :term, :hup, :quit],
+    time_to_stop_printing,
+    () => print_command.run(names),
+  )
+  if received is some(signal) { Signals.exit_with_signal(signal) }
+  code
 }
 
 // Keeps a sheet that there was no chance to ask about.
@@ -94,7 +109,7 @@ fn main() -> u8 {
 
   options = cli.read<Options>("marble") catch e { return cli.report(e) }
   if options.print {
-    return print_command.run(options.files.map(file => file.path()))
+    return print_until_signal(options.files.map(file => file.path()))
   }
 
   var state = State { desk: Desk.new(App.new(u64(Random.below(1 << 32)))), easel: Easel.new() }

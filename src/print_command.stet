@@ -3,18 +3,21 @@
 import io
 import json
 import printf
+import tasks
 import ./print { Print }
 import ./print_file { Target }
 import ./sheet_file { Occupied }
 
-type Refusal = no_moves | no_name | taken(Path)
+type Refusal = no_moves | no_name | taken(Path) | called_off
 
 // Prints the sheets that these names on the command line stand for, and returns the exit code.
+// If it's canceled, the sheets that are left are called off.
 pub fn run(names: [Path]) -> u8 {
   var code: u8 = 0
   for name in names {
     printed = print_sheet(name) catch e {
       reason: LogLine = match e {
+        Refusal(:called_off) | io.Error { reason: :canceled, .. } => "it was called off"
         io.Error(problem) => "{problem}"
         json.Error(problem) => "it isn't a marbled sheet: {problem}"
         Refusal(:no_moves) => "it has no moves"
@@ -43,14 +46,20 @@ fn print_sheet(name: Path) -> Path {
   if print_file.is_taken(path) { fail Refusal.taken(path) }
 
   var print = Print.of(sheet)
-  while not print.is_done() { print.paint_strip() }
+  while not print.is_done() {
+    if not tasks.yield_now() { fail Refusal.called_off }
+    print.paint_strip()
+  }
 
   print_file.save(Target.new(path), print.encode()) catch Occupied {} { fail Refusal.taken(path) }
   path
 }
 
-// The other sheets are still printed if nobody is reading, as after `| head`.
+// A print that was finished gets its line even after a signal. The other sheets are still printed
+// if nobody is reading, as after `| head`.
 fn announce(printed: Path) {
   line = "Printed {printf.replace_control_chars(printed.display())}\n"
-  io.write_stdout(line) catch e { Log.line("marble: printed {printed}, but can't say so: {e}") }
+  as_cleanup(() => io.write_stdout(line)) catch e {
+    Log.line("marble: printed {printed}, but can't say so: {e}")
+  }
 }

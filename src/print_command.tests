@@ -123,6 +123,29 @@ test "of two sheets with one name, only one is printed, in one run or in two at 
       == if line.contains("art/") { 2480 } else { 3508 }
 }
 
+test "wherever a cancel finds the save, a print is whole and announced, or absent and called off" {
+  set_time_limit(120s)
+  run_as_written()
+  for name in ["a", "b"] { io.save("./{name}.marble", old_sheet) }
+  cancel_at = Disk.changes_tried + each(0..=5)  // A save makes five changes.
+  code = tasks.cancel_when(
+    () => run(["a", "b"]),
+    () => {
+      while Disk.changes_tried < cancel_at and tasks.sleep(0s) is :woke {}
+    },
+  )
+
+  expect code == 1 and Log.lines.last() == "marble: can't print b: it was called off"
+  if Stdout.out.is_empty() {
+    expect Log.lines is ["marble: can't print a: it was called off", _]
+    expect io.list_names(".") == ["a.marble", "b.marble"]
+  } else {
+    expect Stdout.out == "Printed ./a.png\n" and Log.lines.size == 1
+    expect io.list_names(".") == ["a.marble", "a.png", "b.marble"]
+    expect png_reader.decode(io.read("a.png")).columns == 3508
+  }
+}
+
 test "a name with a line break still takes one line" {
   io.save("a\nb.marble", old_sheet)
   expect run(["a\nb", "c\nd"]) == 1 and io.exists("a\nb.png")

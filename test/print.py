@@ -1,5 +1,5 @@
 #!/usr/bin/env python3
-"""Prints from the built program, PROGRAM, on a terminal of its own.
+"""Prints from the built program, PROGRAM, on a terminal of its own and by --print.
 
 It reads the prints with zlib, and times what only a real clock can show.
 """
@@ -8,9 +8,11 @@ import json
 import os
 import pty
 import re
+import resource
 import select
 import signal
 import struct
+import subprocess
 import tempfile
 import termios
 import time
@@ -68,6 +70,13 @@ class Tray:
         self.terminal = None
 
 
+def start_printing(*names, **settings):
+    """Starts --print with no terminal, and nothing on standard input."""
+    return subprocess.Popen(
+        [PROGRAM, "--print", *names], env=settings, text=True, start_new_session=True,
+        stdin=subprocess.DEVNULL, stdout=subprocess.PIPE, stderr=subprocess.PIPE)
+
+
 def contents(name):
     with open(name, "rb") as file:
         return file.read()
@@ -105,6 +114,11 @@ def a_print_is_the_same_on_any_terminal():
     tray.quit()
     assert read_print("g.png") == (size, palette, pixels)
 
+    os.remove("f.png")
+    command = start_printing("f", NO_COLOR="1")
+    assert command.communicate(timeout=120) == ("Printed ./f.png\n", "") and command.returncode == 0
+    assert read_print("f.png") == (size, palette, pixels)
+
 
 def a_slow_print_is_called_off():
     with open("slow.png", "wb") as file:
@@ -135,7 +149,36 @@ def a_slow_print_is_called_off():
         assert len(moves) == 4 and len(moves[3]["pull"]) == 2001
 
 
-for check in [a_print_is_the_same_on_any_terminal, a_slow_print_is_called_off]:
+def a_signal_stops_the_command_and_finished_prints_stay():
+    for name, keys in [("one", " "), ("slow", "bbbn" + "HKLJ" * 100)]:
+        tray = Tray()
+        tray.press(f"{keys}s{name}\r", f"Saved ./{name}.marble")
+        tray.quit()
+    sheets = {name: contents(name) for name in os.listdir()}
+
+    resource.setrlimit(resource.RLIMIT_CORE, (0, 0))  # SIGQUIT would leave a core file.
+    for stop in [signal.SIGTERM, signal.SIGINT, signal.SIGHUP, signal.SIGQUIT]:
+        signal.signal(stop, signal.SIG_DFL)  # If this script ignored it, so would the command.
+        command = start_printing("one", "slow")
+        try:
+            assert command.stdout.readline() == "Printed ./one.png\n"
+            time.sleep(0.3)
+            command.send_signal(stop)
+            output = command.communicate(timeout=PROMPTLY)
+        finally:
+            command.kill()
+
+        assert output == ("", "marble: can't print slow: it was called off\n")
+        assert command.returncode == -stop and read_print("one.png")[0] == (3508, 2480)
+        os.remove("one.png")
+        assert {name: contents(name) for name in os.listdir()} == sheets
+
+
+for check in [
+    a_print_is_the_same_on_any_terminal,
+    a_slow_print_is_called_off,
+    a_signal_stops_the_command_and_finished_prints_stay,
+]:
     with tempfile.TemporaryDirectory(dir=".") as folder:
         os.chdir(folder)
         check()
