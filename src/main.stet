@@ -107,6 +107,9 @@ fn main() -> u8 {
   claim after run_on_screen(state) returned _ { is_looked_after(state.desk) }
   claim after run_on_screen(state) failed _ { is_looked_after(state.desk) }
 
+  // A run that prints from the command line has no tray, so it can't save or rescue a sheet.
+  claim not print_until_signal called or (run_on_screen never called and rescue never called)
+
   options = cli.read<Options>("marble") catch e { return cli.report(e) }
   if options.print {
     return print_until_signal(options.files.map(file => file.path()))

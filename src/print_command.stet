@@ -13,6 +13,13 @@ type Refusal = no_moves | no_name | taken(Path) | called_off
 // Prints the sheets that these names on the command line stand for, and returns the exit code.
 // If it's canceled, the sheets that are left are called off.
 pub fn run(names: [Path]) -> u8 {
+  // No sheet is changed, started or rescued, and no other file is replaced either.
+  claim never uses files except [files.read, print_file.save]
+  claim io.save never called
+
+  claim every name in names { print_sheet(name) called }
+  claim result == if print_sheet failed _ { 1 } else { 0 }
+
   var code: u8 = 0
   for name in names {
     printed = print_sheet(name) catch e {
@@ -37,6 +44,18 @@ pub fn run(names: [Path]) -> u8 {
 
 // Returns the file that was written.
 fn print_sheet(name: Path) -> Path {
+  // What's written is the print of just the sheet that was read, which has moves.
+  claim before print_file.save(_, png) {
+    last sheet_file.path_for_argument(name) returned source
+      and last sheet_file.load(source) returned sheet
+      and not sheet.moves.is_empty()
+      and any Print.encode(encoded) returned file { encoded.sheet == sheet and file == png }
+  }
+
+  claim if succeeds {
+    any print_file.save(target, _) returned _ { target.path == result }
+  }
+
   source = sheet_file.path_for_argument(name)
   sheet = sheet_file.load(source)
   if sheet.moves.is_empty() { fail Refusal.no_moves }
