@@ -210,6 +210,13 @@ test "--print needs no terminal, reads no keys, and leaves the sheet as it was" 
   expect io.list_names(".") == ["one.marble", "one.png"] and io.read("one.marble") == saved
 }
 
+test "--print takes its names in order, exits with 1 if one is missing, and starts no sheet" {
+  run_as_written()
+  Env.arguments = ["--print", "tulip", "art/heart.marble"]
+  expect main() == 1 and Fs.files.is_empty() and Stdout.out.is_empty()
+  expect Log.lines is [first, second] and first.contains("tulip") and second.contains("heart")
+}
+
 test "--print with no name, and two names without it, are usage errors" {
   (line, complaint) = each(("--print", "needs the name"), ("one two", "only one FILE"))
   Env.arguments = line.words().map(word => "{word}")
