@@ -134,3 +134,9 @@ test "a sheet whose own file is out of reach can be saved under another name" {
   Fs.denied = ["a.marble"]
   expect window.press("Sb\r").contains("Saved ./b.marble") and moves_in("b.marble") == 5
 }
+
+test "x in an empty bath leaves the needle in" {
+  var window = Window {}
+  before = window.press("n")
+  expect window.press("x") == before and window.desk.app.tool is :needle(_)
+}
