@@ -182,6 +182,13 @@ pub fn App.obey(edit self, command: Command) {
       and is_step_for(old self, command, step)
   }
 
+  // The needle or the comb stays in hand until the sheet changes, a tool is taken or put down, or
+  // the marbler reaches for undo or redo.
+  claim if (old @tool) is :needle(_) | :comb and is_idle(old self, command) {
+    @tool == old @tool
+      or command is :toggle_needle | :toggle_comb | :toggle_paper | :lift_tool | :undo | :redo
+  }
+
   // The paper moves no ink, and not the cursor.
   claim if command is :toggle_paper | :lay_paper | :lift_tool
       or ((old @tool) is :paper(_) and works_on_paper(command)) {
