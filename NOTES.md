@@ -46,7 +46,7 @@
 - A link that leads out of the working folder can't be opened or saved to. Name its target instead.
 - Clearing the bath starts a new sheet, so `s` then asks for a name. Only the sheet that was last
   opened or saved has a file, and it has it again if undo or redo returns to it. In an empty bath,
-  `x` does nothing.
+  `x` does nothing, so the needle stays in.
 - A saved or opened sheet whose moves have all been undone has no file, and nor has whatever is then
   made on that water. Redoing its own first move gives it its file back. A sheet that's only partly
   undone keeps its file. So does one whose file is yet to be made, and one that was saved with no

@@ -208,7 +208,7 @@ pub fn App.obey(edit self, command: Command) {
   if not works_on_paper(command) { @put_paper_away() }
 
   // These leave the needle no pull to carry on.
-  if @tool is :needle(_) and command is :next_palette | :clear | :undo | :redo { @tool = :dropper }
+  if @tool is :needle(_) and command is :next_palette | :undo | :redo { @tool = :dropper }
   match command {
     :go(direction, _) if @tool is :comb => @tray.perform(:make(:comb(@comb_going(direction))))
     :go(direction, pace) if @tool is :paper(paper) => @tool = :paper(moved(paper, direction, pace))
@@ -314,9 +314,8 @@ fn App.spatter(edit self) {
 }
 
 fn App.clear(edit self) {
-  proved require @tool is not :needle(_)
-
   if @tray.sheet.moves.is_empty() { return }
+  if @tool is :needle(_) { @tool = :dropper }
   @clearings += 1
   @tray.perform(:clear(@clearings))
   @notice = "The bath is clear. Press u to bring the sheet back."

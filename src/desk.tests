@@ -135,8 +135,9 @@ test "a sheet whose own file is out of reach can be saved under another name" {
   expect window.press("Sb\r").contains("Saved ./b.marble") and moves_in("b.marble") == 5
 }
 
-test "x in an empty bath leaves the needle in" {
+test "x in an empty bath leaves the needle in, and a clearing lifts it" {
   var window = Window {}
   before = window.press("n")
   expect window.press("x") == before and window.desk.app.tool is :needle(_)
+  expect not window.press("jxd").contains("▼") and moves_in_tray(window) == 0
 }
