@@ -343,3 +343,29 @@ test "an offer to bring the cleared sheet back doesn't outlast opening another" 
   _ = screen_after(" sa\r")
   expect screen_after("bxd").contains("Press u") and not screen_after("bxdo\r").contains("Press u")
 }
+
+fn Window.status_row(edit self, columns: Int) -> Text {
+  @session.resize((columns, 4))
+  @press("").lines()[2]
+}
+
+test "a long name gives way to the word unsaved, and then the tools do" {
+  var window = Window {}
+  _ = window.press(" stulips for my mother\r")
+  expect window.status_row(80).ends_with("istanbul  tulips for my mother.marble")
+  _ = window.press("b")
+  expect window.status_row(80).ends_with("istanbul  tulips for my mot…  unsaved")
+
+  _ = window.press("P")
+  expect window.status_row(80).ends_with("wide, size 4  istanbul  tulips for my m…  unsaved")
+  expect window.status_row(60).ends_with("wide, size 4  istanb  unsaved")
+  expect window.status_row(40) == "[1██] 2░░  3▓▓  4··  5▒▒  6##    unsaved"
+  expect window.status_row(20) == "[1██] 2░░    unsaved"
+  expect window.status_row(5) == "unsav"
+
+  window.session.resize((80, 24))
+  _ = window.press("S{"花".repeat(20)}\rb")
+  expect window.status_row(80).ends_with("istanbul  {"花".repeat(8)}…  unsaved")
+  _ = window.press("s")
+  expect window.status_row(80).ends_with("istanbul  {"花".repeat(13)}…")
+}
