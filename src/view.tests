@@ -2,6 +2,7 @@
 import io
 import sim
 import system { FakeDisk }
+import unicode
 import ./flow { Point }
 import ./samples { Kind, any_moves }
 import ./sheet { Palette, Sheet }
@@ -368,4 +369,43 @@ test "a long name gives way to the word unsaved, and then the tools do" {
   expect window.status_row(80).ends_with("istanbul  {"花".repeat(8)}…  unsaved")
   _ = window.press("s")
   expect window.status_row(80).ends_with("istanbul  {"花".repeat(13)}…")
+}
+
+test "no name, tool or palette hides unsaved, and a row only loses what it has no room for" (
+  is_unsaved: Bool,
+  has_name: Bool,
+) {
+  var window = Window { session: ui.Session.new((30, 9)) }, name = "a"
+  for _ in 0..Sim.below(12) {
+    name.add(sim.one_of(["b", " tulips", "花", "e\u{301}", "\tc", "\x07", "👩\u{200d}🎨"]))
+  }
+
+  if has_name { window.desk.start_on(sheet_file.path_for_name(name)) }
+  _ = window.press("p".repeat(Sim.below(5)) + " ")
+  if not is_unsaved {
+    _ = window.press(if has_name { "s" } else { "u" })
+  }
+
+  _ = window.press(sim.one_of(["", "n", "c", "P", "Ptt+++++"]))
+
+  whole = window.status_row(250)
+  columns = 20 + Sim.below(100)
+  row = window.status_row(columns)
+  expect row.ends_with("  unsaved") == is_unsaved
+  if tui.display_width(whole) <= columns {
+    expect row == whole
+    return
+  }
+
+  palette = window.desk.app.tray.sheet.palette.name
+  tools = whole.cut_text(palette).0 + palette
+  room = if is_unsaved { columns - "  unsaved".size } else { columns }
+  rest = row.trim_suffix("  unsaved")
+  if room >= tui.display_width("{tools}  …") {
+    expect rest.starts_with("{tools}  ") and rest.ends_with("…")
+    expect whole.starts_with(rest.trim_suffix("…"))
+    expect name.contains("\t") or tui.display_width(rest) >= room - 1
+  } else {
+    expect rest.trim_end() == unicode.truncate(tools, room, "").trim_end()
+  }
 }
