@@ -23,6 +23,7 @@
 9. A print is written whole or not at all, and replaces no file unless I press `y`.
 10. A print made by `--print` has just the pixels that the tray would give that sheet.
 11. Printing by `--print` never changes, starts or rescues a sheet.
+12. No name, tool or palette hides `unsaved` in a status row of 20 columns or more.
 
 ## Other rules
 - The bath has no walls, so ink can be pushed off the screen.
@@ -66,6 +67,8 @@
 - After Ctrl-C, a signal or a closed terminal, an unsaved sheet is kept as `rescued-N.marble` in the
   working folder. If that fails, its JSON is printed, and no other folder is tried. A signal waits for
   the screen to close, however long a painting or the terminal takes.
+- If the status row doesn't fit, the sheet's name gives way first, and ends in `…` if any of it
+  shows. Then the rest gives way to `unsaved`, from the right.
 - A message in the last row lasts until the next command, `q`, or the next key in a dialog.
 
 ## The paper and the print

@@ -19,11 +19,7 @@ const muted = Style { dim: true }
 pub fn show(edit desk: Desk, edit easel: Easel, support: ColorSupport) {
   paints = Paints { palette: desk.app.tray.sheet.palette, support }
   show_bath(edit desk, edit easel, paints)
-  ui.canvas(height: :fixed(1), (edit frame) => {
-    draw_shelf(edit frame, desk.app, paints)
-    if desk.path()?.name() is some(name) { frame.append("  {name}", Style {}) }
-    if desk.seems_unsaved() { frame.append("  unsaved", muted) }
-  })
+  ui.canvas(height: :fixed(1), (edit frame) => draw_status(edit frame, desk, paints))
 
   if desk.app.notice.is_empty() {
     show_hints(desk.app.tool)
@@ -138,6 +134,26 @@ fn draw_comb(edit frame: Frame, viewport: Viewport, comb: Comb, progress: F64) {
 
     frame.put(column, row, tooth_glyph(comb.direction), tool_style)
   }
+}
+
+// A row without "unsaved" says that the sheet is saved. So the name only gets the room that the
+// word leaves, and if there's none, the word goes over the end of the shelf.
+fn draw_status(edit frame: Frame, desk: Desk, paints: Paints) {
+  gap = "  "
+  warning = if desk.seems_unsaved() { "{gap}unsaved" } else { "" }
+  draw_shelf(edit frame, desk.app, paints)
+
+  (shelf_end, _) = frame.write_position()
+  room = frame.columns - warning.size
+  if desk.path()?.name() is some(name) and room > shelf_end + gap.size {
+    // The name is measured in its place, since that decides the width of a tab.
+    row = tui.truncate("{" ".repeat(shelf_end)}{gap}{name}", room)
+    frame.append(row[shelf_end..], Style {})
+  }
+
+  // A tiny window cuts off the word's end, since cutting its start would leave "saved".
+  last_start = max(room, -gap.size)
+  frame.put(min(frame.write_position().0, last_start), 0, warning, muted)
 }
 
 // The inks, with brackets around the one that will fall next, and then the tool in hand.

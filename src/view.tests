@@ -369,6 +369,15 @@ test "a long name gives way to the word unsaved, and then the tools do" {
   expect window.status_row(80).ends_with("istanbul  {"花".repeat(8)}…  unsaved")
   _ = window.press("s")
   expect window.status_row(80).ends_with("istanbul  {"花".repeat(13)}…")
+  _ = window.press("b")
+  expect window.status_row(each(60, 40, 20)).ends_with("  unsaved")
+}
+
+test "a shortened name ends in … even if it has a tab" {
+  var window = Window {}
+  window.desk.start_on("a	tulips for my mother.marble")
+  _ = window.press(" sP")
+  expect window.status_row(80).ends_with("…")
 }
 
 test "no name, tool or palette hides unsaved, and a row only loses what it has no room for" (
