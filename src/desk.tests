@@ -1,5 +1,6 @@
 // These tests type into the view, and check which questions are asked and what each file holds.
 import file_details
+import sim
 import system { FakeDisk }
 import ./window { Window }
 
@@ -140,4 +141,55 @@ test "x in an empty bath leaves the needle in, and a clearing lifts it" {
   before = window.press("n")
   expect window.press("x") == before and window.desk.app.tool is :needle(_)
   expect not window.press("jxd").contains("▼") and moves_in_tray(window) == 0
+}
+
+// Makes links that all lead to a.marble, each in another way, and returns their names.
+fn make_links_to_a() -> List<Text> {
+  io.make_folders("art/deep")
+  file_details.make_symlink("art/deep", "shelf")
+  file_details.make_symlink("../a.marble", "art/up")
+  file_details.make_symlink("a.marble", "beside.marble")
+  file_details.make_symlink("./beside.marble", "chained.marble")
+  file_details.make_symlink("/here/a.marble", "absolute.marble")
+  file_details.make_symlink("../here/a.marble", "around.marble")
+  file_details.make_symlink("shelf/../up", "winding.marble")
+  ["beside", "chained", "absolute", "around", "winding"]
+}
+
+// Types the keys without waiting for the picture, and returns whether they led to a question.
+fn Window.is_asked_after(edit self, keys: Str) -> Bool {
+  @session.send_keys(keys)
+  _ = @screen_in(0s)
+  @desk.dialog is not none
+}
+
+test "a save through any link asks and writes just as a save to a plain file does" (
+  starts_on_file: Bool,
+) {
+  names = make_links_to_a() + ["a"]
+  var linked = Window {}, plain = Window {}
+  if starts_on_file {
+    linked.desk.start_on(sheet_file.path_for_name(sim.one_of(names)))
+    plain.desk.start_on(sheet_file.path_for_name("b"))
+  }
+
+  for _ in 0..12 {
+    meddling = Sim.below(6)
+    for file in ["a.marble", "b.marble"] {
+      if meddling == 4 { io.remove("./{file}") }
+      if meddling == 5 { io.save("./{file}", "milk") }
+    }
+
+    keys = sim.one_of([" S@\r", "S@\r", " xd S@\r", " s"])
+    is_asked = plain.is_asked_after(keys.replace("@", "b"))
+    expect linked.is_asked_after(keys.replace("@", sim.one_of(names))) == is_asked
+    if is_asked {
+      answer = sim.one_of(["y{escape}", escape])
+      expect not plain.is_asked_after(answer) and not linked.is_asked_after(answer)
+    }
+
+    expect Fs.files.get("a.marble") == Fs.files.get("b.marble")
+    expect linked.desk.has_unsaved_work() == plain.desk.has_unsaved_work()
+    expect io.list(".").count(entry => entry.stat.kind is :link) == 6
+  }
 }
