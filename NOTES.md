@@ -24,6 +24,8 @@
 10. A print made by `--print` has just the pixels that the tray would give that sheet.
 11. Printing by `--print` never changes, starts or rescues a sheet.
 12. No name, tool or palette hides `unsaved` in a status row of 20 columns or more.
+13. A save through a link asks just when a save to its target would, and a link gives no way out of
+    the working folder.
 
 ## Other rules
 - The bath has no walls, so ink can be pushed off the screen.
@@ -44,6 +46,8 @@
   with no `.marble`, `S` and `old` saves to old.marble, and asks if that's taken.
 - A name on the command line gets `.marble` too, unless it already ends so, has a `/` in it, or is
   exactly the name of a file that exists. A folder doesn't count as a file.
+- A save through a link writes the file that the link then leads to, and leaves the link a link,
+  however the sheet was opened or named. If that file is missing, the save makes it.
 - A link that leads out of the working folder can't be opened or saved to. Name its target instead.
 - Clearing the bath starts a new sheet, so `s` then asks for a name. Only the sheet that was last
   opened or saved has a file, and it has it again if undo or redo returns to it. In an empty bath,

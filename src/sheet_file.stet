@@ -1,7 +1,11 @@
 // Sheets on disk. A file holds a sheet's whole history as JSON, so it can be worked on further.
+import file_details
 import io
 import json
+import system
 import ./sheet { Sheet }
+
+part links
 
 pub const extension = ".marble"
 
@@ -15,9 +19,14 @@ fn encode(sheet: Sheet) -> List<u8> {
   json.encode(sheet).into_bytes()
 }
 
+spec fn is_where_it_leads(file: Path, path: Path) -> Bool {
+  last follow_links(path) returned found and found == file
+}
+
 pub fn load(path: Path) -> Sheet {
   claim never uses files except [files.read]
-  claim io.read.calls.size == 1 and io.read(path) called
+  claim io.read.calls.size == 1 or (fails and follow_links(path) failed _)
+  claim before io.read(file) { is_where_it_leads(file, path) }
 
   // If the file holds what was written for a sheet, that very sheet comes back.
   claim every io.read returned contents {
@@ -26,22 +35,22 @@ pub fn load(path: Path) -> Sheet {
     }
   }
 
-  json.decode_saved<Sheet>(io.read(path))
+  json.decode_saved<Sheet>(io.read(follow_links(path)))
 }
 
 // Returns whether a file holds this sheet now. One that can't be read doesn't.
 pub fn holds(path: Path, sheet: Sheet) -> Bool {
   // A pipe keeps nothing, and reading it could wait forever.
-  (io.stat(path)?.kind is some(:file) and load(path) == sheet) catch _ { false }
+  (io.stat(follow_links(path))?.kind is some(:file) and load(path) == sheet) catch _ { false }
 }
 
 // Saves a sheet if the name is free, or if the file still holds `earlier`.
 pub fn save(path: Path, sheet: Sheet, earlier: Sheet?) {
-  claim never uses files except [io.update]
-  claim before io.update(updated) { updated == path }
+  claim never uses files except [files.read, io.update]
+  claim before io.update(updated) { is_where_it_leads(updated, path) }
   claim if succeeds { io.update returned _ }
 
-  io.update(path, contents => {
+  io.update(follow_links(path), contents => {
     claim if succeeds { json.spells(result, sheet) }
     claim succeeds == may_replace(contents, earlier)
 
@@ -65,11 +74,11 @@ fn may_replace(contents: [u8]?, expected: Sheet?) -> Bool {
 // Saves a sheet over whatever is there. `io.save` wouldn't wait its turn, so another tray's `save`
 // could overwrite this one unseen.
 pub fn save_over(path: Path, sheet: Sheet) {
-  claim never uses files except [io.update]
-  claim before io.update(updated) { updated == path }
+  claim never uses files except [files.read, io.update]
+  claim before io.update(updated) { is_where_it_leads(updated, path) }
   claim if succeeds { io.update returned _ }
 
-  io.update(path, _ => {
+  io.update(follow_links(path), _ => {
     claim json.spells(result, sheet)
 
     encode(sheet)
@@ -101,14 +110,18 @@ pub fn path_for_name(name: Str) -> Path {
 pub fn path_for_argument(given: Path) -> Path {
   name = given.display()
   if name.ends_with(extension) or name.contains("/") { return given }
-  if io.stat(given) is some(found) and found.kind is not :folder { return given }
+  found = io.stat(follow_links(given)) catch io.Error { reason: :missing | :not_folder, .. } {
+    none
+  }
+
+  if found is some(file) and file.kind is not :folder { return given }
   path_for_name(name)
 }
 
 // Returns whether two paths are known to lead to one file. A failed lookup counts as no, so that a
 // sheet whose own folder is out of reach can still be saved under another name.
 pub fn is_same(first: Path, second: Path) -> Bool {
-  io.is_same_file(first, second) catch _ { false }
+  io.is_same_file(follow_links(first), follow_links(second)) catch _ { false }
 }
 
 // Returns the names of the sheets in the working folder.
