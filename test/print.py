@@ -31,15 +31,18 @@ class Tray:
         if self.pid == 0:
             fcntl.ioctl(0, termios.TIOCSWINSZ, struct.pack("4H", size[1], size[0], 0, 0))
             os.execve(PROGRAM, [PROGRAM, *arguments], {"TERM": "xterm-256color", **settings})
+        self.output = b""
         self.press("", "q quit")
 
     def read(self):
         if not select.select([self.terminal], [], [], 0.02)[0]:
             return b""
         try:
-            return os.read(self.terminal, 1 << 16)
+            piece = os.read(self.terminal, 1 << 16)
         except OSError:  # The program has ended.
             return b""
+        self.output += piece
+        return piece
 
     def press(self, keys, text):
         """Types the keys, and returns how many seconds it took for the text to be drawn."""
@@ -70,11 +73,27 @@ class Tray:
         self.terminal = None
 
 
-def start_printing(*names, **settings):
-    """Starts --print with no terminal, and nothing on standard input."""
+def start_command(*arguments, **settings):
+    """Starts the program with no terminal, and nothing on standard input."""
     return subprocess.Popen(
-        [PROGRAM, "--print", *names], env=settings, text=True, start_new_session=True,
+        [PROGRAM, *arguments], env=settings, text=True, start_new_session=True,
         stdin=subprocess.DEVNULL, stdout=subprocess.PIPE, stderr=subprocess.PIPE)
+
+
+def run_command(*arguments, timeout=120):
+    """Returns the exit code, standard output and standard error."""
+    command = start_command(*arguments)
+    try:
+        output = command.communicate(timeout=timeout)
+    finally:
+        command.kill()
+    return command.returncode, *output
+
+
+def make_sheet(name, keys):
+    tray = Tray()
+    tray.press(f"{keys}s{name}\r", f"Saved ./{name}.marble")
+    tray.quit()
 
 
 def contents(name):
@@ -115,7 +134,7 @@ def a_print_is_the_same_on_any_terminal():
     assert read_print("g.png") == (size, palette, pixels)
 
     os.remove("f.png")
-    command = start_printing("f", NO_COLOR="1")
+    command = start_command("--print", "f", NO_COLOR="1")
     assert command.communicate(timeout=120) == ("Printed ./f.png\n", "") and command.returncode == 0
     assert read_print("f.png") == (size, palette, pixels)
 
@@ -150,16 +169,14 @@ def a_slow_print_is_called_off():
 
 
 def a_signal_stops_the_command_and_finished_prints_stay():
-    for name, keys in [("one", " "), ("slow", "bbbn" + "HKLJ" * 100)]:
-        tray = Tray()
-        tray.press(f"{keys}s{name}\r", f"Saved ./{name}.marble")
-        tray.quit()
+    make_sheet("one", " ")
+    make_sheet("slow", "bbbn" + "HKLJ" * 100)
     sheets = {name: contents(name) for name in os.listdir()}
 
     resource.setrlimit(resource.RLIMIT_CORE, (0, 0))  # SIGQUIT would leave a core file.
     for stop in [signal.SIGTERM, signal.SIGINT, signal.SIGHUP, signal.SIGQUIT]:
         signal.signal(stop, signal.SIG_DFL)  # If this script ignored it, so would the command.
-        command = start_printing("one", "slow")
+        command = start_command("--print", "one", "slow")
         try:
             assert command.stdout.readline() == "Printed ./one.png\n"
             time.sleep(0.3)
@@ -174,10 +191,39 @@ def a_signal_stops_the_command_and_finished_prints_stay():
         assert {name: contents(name) for name in os.listdir()} == sheets
 
 
+def a_link_out_of_the_working_folder_gets_one_plain_line():
+    make_sheet("one", " ")
+    saved = contents("one.marble")
+    os.mkdir("work")
+    os.chdir("work")
+    os.symlink("../one.marble", "out.marble")
+    os.symlink("..", "ext")
+
+    reason = "a link leads out of the working folder"
+    for name in ["out", "out.marble", "ext/one.marble", "../work/out.marble"]:
+        code, output, errors = run_command("--print", name)
+        assert (code, output) == (1, "")
+        assert errors.replace('"', "") == f"marble: can't print {name}: {reason}\n", errors
+    assert run_command("out") == (1, "", f'marble: can\'t open "./out.marble": {reason}\n')
+
+    tray = Tray()
+    tray.press("o\r", f"Can't open ./out.marble: {reason}")
+    tray.press(" ", "q quit")
+    tray.press("sout\r", f"Not saved: ./out.marble: {reason}")
+    tray.press("u", "q quit")
+    tray.quit()
+    # The screen is drawn by moving the cursor, so a line break would be from standard error.
+    assert b"\n" not in tray.output and contents("../one.marble") == saved
+
+    assert run_command("--print", "../one.marble") == (0, "Printed ./one.png\n", "")
+    os.chdir("..")
+
+
 for check in [
     a_print_is_the_same_on_any_terminal,
     a_slow_print_is_called_off,
     a_signal_stops_the_command_and_finished_prints_stay,
+    a_link_out_of_the_working_folder_gets_one_plain_line,
 ]:
     with tempfile.TemporaryDirectory(dir=".") as folder:
         os.chdir(folder)
