@@ -1,0 +1,120 @@
+// These tests try each way of using a file on each kind of link that leads out of the working
+// folder. Anything in the log would be left on the marbler's terminal.
+import system { FakeDisk, FakeLog, FakeStdout }
+import ./print_command
+import ./window { Window }
+
+with Fs, Disk, FileInfo, FileControl = FakeDisk.new(),
+  Log = FakeLog.new(),
+  Stdout, Console = FakeStdout.new()
+
+const reason = "a link leads out of the working folder"
+
+const outside_sheet =
+  `{"palette":"iznik","moves":[{"drop":{"center":{"x":0,"y":0},"radius":450,"ink":3}}]}`
+
+// The working folder is /here, whose name starts as this one's does.
+fn make_link_out(at: Path) {
+  io.make_folders("/hereafter")
+  io.save("/hereafter/one.marble", outside_sheet)
+  io.make_folders("art")
+  file_details.make_symlink("../../hereafter", "art/ext")
+  file_details.make_symlink("ext/one.marble", "art/hop")
+  targets: List<Path> = [
+    "../hereafter/one.marble",
+    "/hereafter/one.marble",
+    "/here/art/../../hereafter/one.marble",
+    "art/ext/one.marble",
+    "art/hop",
+    "../hereafter/gone.marble",
+    "..",
+  ]
+
+  file_details.make_symlink(targets[each(0..targets.size)], at)
+}
+
+fn expect_nothing_changed_outside() {
+  expect io.list_names("/hereafter") == ["one.marble"]
+  expect io.read("/hereafter/one.marble") == outside_sheet
+}
+
+fn Window.last_row_after(edit self, keys: Str) -> Text { @press(keys).lines()[23] }
+
+test "the tray refuses to open or save through a link out, and says why in the last row alone" {
+  make_link_out("out.marble")
+  var window = Window {}
+  expect window.last_row_after("o\r") == "Can't open ./out.marble: {reason}"
+  expect window.last_row_after(" sout\r") == "Not saved: ./out.marble: {reason}"
+  expect window.last_row_after("sa\rSout\r") == "Not saved: ./out.marble: {reason}"
+  expect Log.lines.is_empty()
+  expect_nothing_changed_outside()
+}
+
+test "a link out is refused even if it takes a file's place while the tray is using that" {
+  var owner = Window {}, other = Window {}
+  _ = owner.press(" sa\r")
+  expect other.press("bsa\r").contains("Replace the file?")
+  io.remove("a.marble")
+  make_link_out("a.marble")
+
+  expect other.last_row_after("y") == "Not saved: ./a.marble: {reason}"
+  expect owner.last_row_after("qs") == "Not saved: ./a.marble: {reason}"
+  expect owner.last_row_after("Sb\r") == "Saved ./b.marble" and Log.lines.is_empty()
+  expect_nothing_changed_outside()
+}
+
+test "--print gives one line for a link out, however it's named" {
+  make_link_out("out.marble")
+  file_details.make_symlink("out.marble", "bare")
+  file_details.make_symlink("here", "/alias")
+  names: List<Path> = [
+    "out",
+    "out.marble",
+    "bare",
+    "/here/out.marble",
+    "/alias/out.marble",
+    "art/../out.marble",
+    "art/ext/one.marble",
+  ]
+
+  expect print_command.run(names) == 1 and Stdout.out.is_empty()
+  expect Log.lines.map(line => line.replace(`"`, ""))
+    == names.map(name => "marble: can't print {name.display()}: {reason}")
+}
+
+test "a print isn't written through a link out, and the rescue passes one by" {
+  make_link_out("rescued-1.marble")
+  file_details.make_symlink("rescued-1.marble", "out.png")
+  var window = Window {}
+  expect window.last_row_after(" P\rout\ry") == "Not printed: {reason}"
+  expect rescue(window.desk.app.tray.sheet) == "rescued-2.marble" and Log.lines.is_empty()
+  expect_nothing_changed_outside()
+}
+
+test "a sheet outside is still opened and saved by a path that no link takes out" {
+  make_link_out("out.marble")
+  file_details.make_symlink("art", "shelf")
+  file_details.make_symlink("one.marble", "/hereafter/out.marble")
+  paths: List<Path> = [
+    "../hereafter/one.marble",
+    "shelf/../../hereafter/one.marble",
+    "/hereafter/out.marble",
+  ]
+
+  for done, path in paths {
+    var window = Window {}
+    window.desk.start_on(path)
+    _ = window.press(" s")
+    expect load("/hereafter/one.marble").moves.size == done + 2
+  }
+}
+
+test "links that go round in a loop, or through what isn't a folder, lead to no sheet" {
+  io.save("a.marble", outside_sheet)
+  file_details.make_symlink("loop", "loop")
+  file_details.make_symlink("gone/../a.marble", "lost")
+  file_details.make_symlink("a.marble/", "slashed")
+  expect load("loop") fails io.Error { reason: :invalid, .. }
+  expect load("lost") fails io.Error { reason: :missing, .. }
+  expect load("slashed") fails io.Error { reason: :not_folder, .. }
+}
