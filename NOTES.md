@@ -48,7 +48,9 @@
   exactly the name of a file that exists. A folder doesn't count as a file.
 - A save through a link writes the file that the link then leads to, and leaves the link a link,
   however the sheet was opened or named. If that file is missing, the save makes it.
-- A link that leads out of the working folder can't be opened or saved to. Name its target instead.
+- A link that leads out of the working folder can't be opened, saved to or printed. Name its target
+  instead. Just one line says so, in the last row or on standard error. It names the sheet, and says
+  `a link leads out of the working folder`.
 - Clearing the bath starts a new sheet, so `s` then asks for a name. Only the sheet that was last
   opened or saved has a file, and it has it again if undo or redo returns to it. In an empty bath,
   `x` does nothing, so the needle stays in.

@@ -5,7 +5,7 @@ import ./app { App, Command }
 import ./print { Print }
 import ./print_file { Target }
 import ./sheet { Sheet }
-import ./sheet_file { Occupied }
+import ./sheet_file { LeadsOut, Occupied }
 import ./viewport { Cells }
 
 part printing
@@ -226,7 +226,8 @@ fn Desk.save_to(edit self, path: Path, earlier: Sheet?) {
   sheet_file.save(path, @app.tray.sheet, earlier) catch e {
     return match e {
       Occupied(_) => @dialog = :replace(path)
-      io.Error(problem) => @report_unsaved(problem)
+      LeadsOut(reason) => @report_unsaved("{path.display()}: {reason}")
+      io.Error(problem) => @report_unsaved(problem.unquoted())
     }
   }
 
@@ -237,12 +238,18 @@ fn Desk.save_to(edit self, path: Path, earlier: Sheet?) {
 pub fn Desk.save_over(edit self, path: Path) {
   claim before sheet_file.save_over(to, sheet) { to == path and sheet == (old self).app.tray.sheet }
 
-  sheet_file.save_over(path, @app.tray.sheet) catch e { return @report_unsaved(e) }
+  sheet_file.save_over(path, @app.tray.sheet) catch e {
+    return match e {
+      LeadsOut(reason) => @report_unsaved("{path.display()}: {reason}")
+      io.Error(problem) => @report_unsaved(problem.unquoted())
+    }
+  }
+
   @note_saved(path)
 }
 
-fn Desk.report_unsaved(edit self, problem: io.Error) {
-  @app.notice = "Not saved: {problem.unquoted()}"
+fn Desk.report_unsaved(edit self, problem: Str) {
+  @app.notice = "Not saved: {problem}"
   @go_back()
 }
 
@@ -314,6 +321,7 @@ fn Desk.depart(edit self) {
 fn Desk.open(edit self, name: Str) {
   @load("./{name}") catch e {
     @app.notice = match e {
+      LeadsOut(reason) => "Can't open ./{name}: {reason}"
       io.Error(problem) => "Can't open {problem.unquoted()}"
       json.Error(problem) => "{name} isn't a marbled sheet: {problem}"
     }

@@ -1,28 +1,57 @@
 // Where a path's links lead. The file library won't save through a link whose name was typed or
-// listed, so they're followed here, a name at a time, without looking outside the working folder.
+// listed, and the runtime writes advice for programmers to standard error at any look outside the
+// working folder. So links are followed here, a name at a time, before a file is touched.
 part of sheet_file
 
 // Linux takes more links than this for a loop.
 const max_links = 40
 
+pub data LeadsOut {}
+
+pub LeadsOut is Shown {
+  fn text(self) -> LogLine { "a link leads out of the working folder" }
+}
+
 // `folder` is the working folder, and `place` is where the walk has got to. Each is a list of names
 // from the root down, and none of those is a link.
-type Walk { folder: List<Text>, place: List<Text>, links_followed: Int = 0 }
+type Walk {
+  folder: List<Text>,
+  place: List<Text>,
+  links_followed: Int = 0,
+  was_led_out: Bool = false,
+}
 
-// Returns the path of the file in the working folder that a path's links lead to, which needn't
-// exist. Any other path comes back as it is.
-fn follow_links(path: Path) -> Path {
+// Returns a path to read and save the file that this one leads to, which needn't exist. A path may
+// leave the working folder by itself, but not by a link.
+pub fn follow_links(path: Path) -> Path {
   // A working folder that has been removed has no links, and a sheet elsewhere can still be saved.
   here = io.real_path(".") catch io.Error { reason: :missing, .. } { return path }
   folder = here.split('/').filter(name => not name.is_empty()).map(name => "{name}")
   var walk = Walk { folder, place: folder }
   walk.go(path.display()) catch e { fail io.error(path, e.reason) }
-  if walk.links_followed > 0 { walk.path() else path } else { path }
+  if walk.is_inside() {
+    // A name that was typed or listed starts with ./, and the library follows any other path's
+    // links.
+    needs_target = walk.links_followed > 0 and path.display().starts_with("./")
+    return if needs_target { walk.path() else path } else { path }
+  }
+
+  if walk.was_led_out { fail LeadsOut {} }
+  if same_link_here(path) is some(link) { follow_links(link) } else { path }
 }
+
+// A path such as $PWD/a.marble can reach the working folder by a name that the walk doesn't know.
+fn same_link_here(path: Path) -> Path? {
+  found = try io.stat_no_follow(path)
+  link: Path = "./{try path.name()}"
+  if found.kind is :link and io.stat_no_follow(link) == found { link } else { none }
+}
+
+fn Walk.is_inside(self) -> Bool { is_within(@place, @folder) }
 
 // Returns none unless the walk is below the working folder.
 fn Walk.path(self) -> Path? {
-  if not is_within(@place, @folder) { return none }
+  if not @is_inside() { return none }
   here: Path = "."
   here.inside(@place[@folder.size..].join("/"))
 }
@@ -34,7 +63,7 @@ fn is_within(place: [Text], folder: [Text]) -> Bool { place.first_items(folder.s
 fn Walk.go(edit self, route: Str) {
   if route.starts_with("/") { @place.clear() }
   for name in route.split('/') {
-    if not is_within(@place, @folder) and not is_within(@folder, @place) { return }
+    if not @is_inside() and not is_within(@folder, @place) { return }
     if @path() is some(path) {
       found = io.stat_no_follow(path) else fail io.error(path, :missing)
       if found.kind is not :folder { fail io.error(path, :not_folder) }
@@ -57,4 +86,5 @@ fn Walk.enter(edit self, name: Str) {
   @links_followed += 1
   _ = @place.pop()
   @go(system.decode_file_name(file_details.link_target(path)))
+  if not @is_inside() { @was_led_out = true }
 }

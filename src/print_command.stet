@@ -6,7 +6,7 @@ import printf
 import tasks
 import ./print { Print }
 import ./print_file { Target }
-import ./sheet_file { Occupied }
+import ./sheet_file { LeadsOut, Occupied }
 
 type Refusal = no_moves | no_name | taken(Path) | called_off
 
@@ -26,6 +26,7 @@ pub fn run(names: [Path]) -> u8 {
       reason: LogLine = match e {
         Refusal(:called_off) | io.Error { reason: :canceled, .. } => "it was called off"
         io.Error(problem) => "{problem}"
+        LeadsOut(problem) => "{problem}"
         json.Error(problem) => "it isn't a marbled sheet: {problem}"
         Refusal(:no_moves) => "it has no moves"
         Refusal(:no_name) => "its print would have no name"

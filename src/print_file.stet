@@ -18,7 +18,14 @@ pub fn Target.new(path: Path) -> Target {
 pub fn Target.replacing(path: Path) -> Target {
   claim if succeeds { result.path == path }
 
-  Target { path, doomed: io.stat_no_follow(path) }
+  doomed = io.stat_no_follow(path)
+  if doomed?.kind is some(:link) {
+    // No link will do, but one that leads out has a reason of its own.
+    _ = sheet_file.follow_links(path)
+    fail io.error(path, :denied)
+  }
+
+  Target { path, doomed }
 }
 
 // Returns the name that's offered for a sheet's print, which is its own without folder or

@@ -23,7 +23,7 @@ pub fn Desk.print_as(edit self, take print: Print, typed: Str) {
     return
   }
 
-  is_taken = print_file.is_taken(path) catch e { return @report_unprinted(e) }
+  is_taken = print_file.is_taken(path) catch e { return @report_unprinted("{e.reason.error()}") }
   @dialog = if is_taken { :replace_print(print, path) } else { :printing(print, Target.new(path)) }
 }
 
@@ -32,7 +32,13 @@ pub fn Desk.print_over(edit self, take print: Print, path: Path) {
   claim only_prints(old self, self)
   claim before Target.replacing(replaced) { replaced == path }
 
-  target = Target.replacing(path) catch e { return @report_unprinted(e) }
+  target = Target.replacing(path) catch e {
+    return match e {
+      LeadsOut(reason) => @report_unprinted("{reason}")
+      io.Error(problem) => @report_unprinted("{problem.reason.error()}")
+    }
+  }
+
   @dialog = :printing(print, target)
 }
 
@@ -53,7 +59,7 @@ pub fn Desk.carry_on_printing(edit self, take print: Print, target: Target) {
   print_file.save(target, print.encode()) catch e {
     return match e {
       Occupied(_) => @dialog = :replace_print(print, target.path)
-      io.Error(problem) => @report_unprinted(problem)
+      io.Error(problem) => @report_unprinted("{problem.reason.error()}")
     }
   }
 
@@ -69,7 +75,7 @@ pub fn Desk.call_off_print(edit self) {
 }
 
 // This leaves out the name, since a long one would push the reason off the row.
-fn Desk.report_unprinted(edit self, problem: io.Error) {
-  @app.notice = "Not printed: {problem.reason.error()}"
+fn Desk.report_unprinted(edit self, reason: Str) {
+  @app.notice = "Not printed: {reason}"
   @go_back()
 }

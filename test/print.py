@@ -204,7 +204,7 @@ def a_link_out_of_the_working_folder_gets_one_plain_line():
         code, output, errors = run_command("--print", name)
         assert (code, output) == (1, "")
         assert errors.replace('"', "") == f"marble: can't print {name}: {reason}\n", errors
-    assert run_command("out") == (1, "", f'marble: can\'t open "./out.marble": {reason}\n')
+    assert run_command("out") == (1, "", f"marble: can't open ./out.marble: {reason}\n")
 
     tray = Tray()
     tray.press("o\r", f"Can't open ./out.marble: {reason}")
