@@ -1,8 +1,10 @@
 // These tests lift prints through the keys, and read the files. They have the ticket's cases, but
 // the one for laying the paper is in src/keys.tests, and signals are in src/main.tests.
+import file_details
 import system { FakeDisk }
 import extra/term_ui as ui
 import ./png_reader { Image }
+import ./print_command
 import ./window { Window }
 
 with Fs, Disk, FileInfo, FileControl = FakeDisk.new()
@@ -136,4 +138,29 @@ test "with the disk full, printing says why it failed, and leaves no file and th
   Fs.free_bytes = each(0, 10_000)
   expect last_row(window.press("P\r{"long".repeat(30)}\r")) == "Not printed: the disk is full"
   expect Fs.files.is_empty() and window.desk.app.tray == before and window.desk.dialog is none
+}
+
+test "a print over a read-only file is refused before it's painted, and can take another name" {
+  io.save("a.png", "old")
+  file_details.chmod("a.png", 0o444)
+  var window = Window {}
+  _ = window.press(" P\ra\r")
+  screen = window.start_printing("y")
+  expect last_row(screen) == "Not printed: access is denied" and screen.contains(name_question)
+  expect last_row(window.press("other\r")) == "Printed ./other.png"
+  expect io.list_names(".") == ["a.png", "other.png"] and io.read("a.png") == "old"
+}
+
+test "a print that's done isn't painted again after its write fails" {
+  set_time_limit(120s)
+  var window = Window {}
+  _ = window.press("  sa\r")
+  Fs.free_bytes = 0
+  screen = window.press("P\r\r")
+  expect last_row(screen) == "Not printed: the disk is full" and screen.contains(name_question)
+
+  Fs.free_bytes = 10_000_000
+  expect last_row(window.start_printing("again\r")) == "Printed ./again.png"
+  expect print_command.run(["a"]) == 0 and io.read("again.png") == io.read("a.png")
+  expect io.list_names(".") == ["a.marble", "a.png", "again.png"]
 }

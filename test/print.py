@@ -3,6 +3,7 @@
 
 It reads the prints with zlib, and times what only a real clock can show.
 """
+import ctypes
 import fcntl
 import json
 import os
@@ -23,6 +24,9 @@ STYLE = re.compile(rb"\x1b\[[0-9;:]*m")
 
 # The ticket says "about a second". This leaves room for a busy machine.
 PROMPTLY = 2
+
+# These keys make a sheet of 2,000 needle steps, whose print takes most of a minute.
+SLOW = "bbbn" + "HKLJ" * 100
 
 
 class Tray:
@@ -152,7 +156,7 @@ def a_slow_print_is_called_off():
     kept = []
     for end, code in endings:
         tray = Tray()
-        tray.press("bbbn" + "HKLJ" * 100 + "P\rslow\r", "Replace the file?")
+        tray.press(SLOW + "P\rslow\r", "Replace the file?")
         tray.press("y", " 1%")
 
         # Esc doesn't have to wait for a strip for each key that's ahead of it.
@@ -170,7 +174,7 @@ def a_slow_print_is_called_off():
 
 def a_signal_stops_the_command_and_finished_prints_stay():
     make_sheet("one", " ")
-    make_sheet("slow", "bbbn" + "HKLJ" * 100)
+    make_sheet("slow", SLOW)
     sheets = {name: contents(name) for name in os.listdir()}
 
     resource.setrlimit(resource.RLIMIT_CORE, (0, 0))  # SIGQUIT would leave a core file.
@@ -219,11 +223,40 @@ def a_link_out_of_the_working_folder_gets_one_plain_line():
     os.chdir("..")
 
 
+def heed_permissions():
+    """Root may write anywhere, so the programs that it starts from now on go without that power."""
+    if os.geteuid() == 0:
+        PR_CAPBSET_DROP, CAP_DAC_OVERRIDE = 24, 1
+        assert ctypes.CDLL(None).prctl(PR_CAPBSET_DROP, CAP_DAC_OVERRIDE, 0, 0, 0) == 0
+
+
+def a_print_that_permissions_forbid_is_refused_at_once():
+    heed_permissions()
+    make_sheet("slow", SLOW)
+    os.chmod(".", 0o555)
+    outcome = run_command("--print", "slow", timeout=PROMPTLY)
+    os.chmod(".", 0o755)
+    assert outcome == (1, "", 'marble: can\'t print slow: "./slow.png": access is denied\n')
+    assert os.listdir() == ["slow.marble"]
+
+    with open("slow.png", "wb") as file:
+        file.write(b"old")
+    os.chmod("slow.png", 0o444)
+    tray = Tray("slow")
+    tray.press("P\r\r", "Replace the file?")
+    assert tray.press("y", "Not printed: access is denied") < PROMPTLY
+    tray.press("other\r", " 1%")
+    tray.press("\x1b", "Not printed: it was called off")
+    tray.quit()
+    assert sorted(os.listdir()) == ["slow.marble", "slow.png"] and contents("slow.png") == b"old"
+
+
 for check in [
     a_print_is_the_same_on_any_terminal,
     a_slow_print_is_called_off,
     a_signal_stops_the_command_and_finished_prints_stay,
     a_link_out_of_the_working_folder_gets_one_plain_line,
+    a_print_that_permissions_forbid_is_refused_at_once,
 ]:
     with tempfile.TemporaryDirectory(dir=".") as folder:
         os.chdir(folder)
