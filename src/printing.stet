@@ -7,6 +7,13 @@ spec fn only_prints(before: Desk, after: Desk) -> Bool {
   stays_with_sheet(before, after) and after.home == before.home
 }
 
+// The dialog still has this print, with all that has been painted of it.
+spec fn Desk.keeps(self, print: Print) -> Bool {
+  @dialog is some(:name_print(kept, _) | :replace_print(kept, _) | :printing(kept, _))
+    and kept.sheet == print.sheet
+    and kept.painted >= print.painted
+}
+
 fn Desk.ask_for_print_name(edit self) {
   claim only_prints(old self, self)
   claim @dialog is some(:name_print(print, _)) and print.sheet == @app.tray.sheet
@@ -17,6 +24,7 @@ fn Desk.ask_for_print_name(edit self) {
 
 pub fn Desk.print_as(edit self, take print: Print, typed: Str) {
   claim only_prints(old self, self)
+  claim @keeps(old print) or identical(@dialog, old @dialog)
 
   path = print_file.path_for_name(typed) else {
     @app.notice = name_refusal
@@ -30,6 +38,7 @@ pub fn Desk.print_as(edit self, take print: Print, typed: Str) {
 // Call this only when the marbler has agreed to lose what the file holds.
 pub fn Desk.print_over(edit self, take print: Print, path: Path) {
   claim only_prints(old self, self)
+  claim @keeps(old print)
   claim before Target.replacing(replaced) { replaced == path }
 
   target = Target.replacing(path) catch e {
@@ -45,6 +54,7 @@ pub fn Desk.print_over(edit self, take print: Print, path: Path) {
 // Paints another strip, or writes the file if there are no more.
 pub fn Desk.carry_on_printing(edit self, take print: Print, target: Target) {
   claim only_prints(old self, self)
+  claim @keeps(old print) or print_file.save returned _
   claim before print_file.save(to, png) {
     to == target
       and any Print.encode(encoded) returned file { encoded == old print and file == png }

@@ -164,3 +164,31 @@ test "a print that's done isn't painted again after its write fails" {
   expect print_command.run(["a"]) == 0 and io.read("again.png") == io.read("a.png")
   expect io.list_names(".") == ["a.marble", "a.png", "again.png"]
 }
+
+test "a print is refused at once just if its write would be, and finding out changes nothing" {
+  match each(0..5) {
+    0 => {}
+    1 => {
+      io.save("a.png", "old")
+      file_details.chmod("a.png", each(0o644, 0o444, 0o200, 0))
+    }
+    2 => io.make_folders("a.png")
+    3 => file_details.make_pipe("a.png", 0o644)
+    else => file_details.make_symlink("gone", "a.png")
+  }
+
+  file_details.chmod("/here", each(0o755, 0o555))
+  (listed, changes) = (io.list("."), Disk.changes_tried)
+  var window = Window {}
+  screen = window.start_printing(" P\ra\r" + if listed.is_empty() { "" } else { "y" })
+  expect io.list(".") == listed and Disk.changes_tried == changes
+
+  path = print_file.path_for_name("a") else panic("it's refused")
+  io.save(path, "new") catch e {
+    expect last_row(screen) == "Not printed: {e.reason}"
+    expect window.desk.dialog is some(:name_print(print, "")) and print.painted == 0
+    return
+  }
+
+  expect window.desk.dialog is some(:printing(_, _))
+}
