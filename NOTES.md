@@ -26,6 +26,7 @@
 12. No name, tool or palette hides `unsaved` in a status row of 20 columns or more.
 13. A save through a link asks just when a save to its target would, and a link gives no way out of
     the working folder.
+14. Finding out whether a print can be written leaves no file behind, and changes none.
 
 ## Other rules
 - The bath has no walls, so ink can be pushed off the screen.
@@ -102,6 +103,10 @@
 - A `y` doesn't cover a file that changes while the print is being made. The question is asked again
   about what's there by then.
 - A print isn't written through a link, or over a folder or a pipe, even after `y`.
+- Such a print, or one that permissions already forbid, is refused within about a second, in the tray
+  and by `--print`. A name that's taken is still asked about first.
+- Whenever the tray can't write a print, early or late, it says why and asks for another name, as `n`
+  does. Esc then gives the print up.
 - While a print is being made, Esc calls it off within about a second, and other keys are ignored.
   Ctrl-C, a signal or a closed terminal calls it off too. The last row then names the file, or says
   why there's none.

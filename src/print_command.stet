@@ -54,8 +54,10 @@ fn print_sheet(name: Path) -> Path {
   }
 
   claim if succeeds {
-    any print_file.save(target, _) returned _ { target.path == result }
+    any print_file.save(to, _) returned _ { to.path == result }
   }
+
+  claim before Print.paint_strip(_) { Target.new returned _ }
 
   source = sheet_file.path_for_argument(name)
   sheet = sheet_file.load(source)
@@ -64,6 +66,7 @@ fn print_sheet(name: Path) -> Path {
   // Saving would refuse a name that's taken too, but only after minutes of painting.
   path = print_file.path_for_name(print_file.offered_name(source)) else fail Refusal.no_name
   if print_file.is_taken(path) { fail Refusal.taken(path) }
+  target = Target.new(path)
 
   var print = Print.of(sheet)
   while not print.is_done() {
@@ -71,7 +74,7 @@ fn print_sheet(name: Path) -> Path {
     print.paint_strip()
   }
 
-  print_file.save(Target.new(path), print.encode()) catch Occupied {} { fail Refusal.taken(path) }
+  print_file.save(target, print.encode()) catch Occupied {} { fail Refusal.taken(path) }
   path
 }
 

@@ -1,31 +1,52 @@
 // Prints on disk. Each is a PNG in the working folder, and is written whole or not at all.
 import io
+import system { FsError }
+import unix { FileInfo }
 import ./sheet_file { Occupied }
 
 const extension = ".png"
 
-// Where a print is to go. `doomed` is the file there that the marbler has agreed to lose.
+// Where a print is to go. `doomed` is the file there that the marbler has agreed to lose. Painting
+// can take minutes, so there's no target for a place that already can't be written.
 pub type Target { pub readonly path: Path, pub readonly doomed: io.Stat? }
 
 // Returns a target for a print that replaces nothing.
 pub fn Target.new(path: Path) -> Target {
-  claim result.path == path and result.doomed is none
+  claim never uses files except [files.read]
+  claim if succeeds { result.path == path and result.doomed is none }
 
+  check_writable(".") catch reason { fail io.error(path, reason) }
   Target { path, doomed: none }
 }
 
 // Call this only when the marbler has agreed to lose what's there now.
 pub fn Target.replacing(path: Path) -> Target {
+  claim never uses files except [files.read]
   claim if succeeds { result.path == path }
 
-  doomed = io.stat_no_follow(path)
-  if doomed?.kind is some(:link) {
-    // No link will do, but one that leads out has a reason of its own.
-    _ = sheet_file.follow_links(path)
-    fail io.error(path, :denied)
+  doomed = io.stat_no_follow(path) else return Target.new(path)
+
+  // No link will do, but one that leads out has a reason of its own.
+  if doomed.kind is :link { _ = sheet_file.follow_links(path) }
+  check_replaceable(path, doomed) catch reason { fail io.error(path, reason) }
+  Target { path, doomed }
+}
+
+fn check_replaceable(path: Path, found: io.Stat) {
+  match found.kind {
+    :file => check_writable(path)
+    :link => fail FsError.denied
+    :folder => fail FsError.is_folder
+    else => fail FsError.not_file
   }
 
-  Target { path, doomed }
+  check_writable(".")
+}
+
+// This asks the system, since a trial save would make a hidden file that a kill could leave behind.
+// If the system can't be asked, the write itself finds out.
+fn check_writable(place: Path) {
+  if FileInfo.check_access(place, :write) is :failed(reason) { fail reason }
 }
 
 // Returns the name that's offered for a sheet's print, which is its own without folder or

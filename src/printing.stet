@@ -31,8 +31,16 @@ pub fn Desk.print_as(edit self, take print: Print, typed: Str) {
     return
   }
 
-  is_taken = print_file.is_taken(path) catch e { return @report_unprinted("{e.reason.error()}") }
-  @dialog = if is_taken { :replace_print(print, path) } else { :printing(print, Target.new(path)) }
+  {
+    is_taken = print_file.is_taken(path)
+    @dialog = if is_taken {
+      :replace_print(print, path)
+    } else {
+      :printing(print, Target.new(path))
+    }
+  } catch e {
+    @report_unprinted(print, "{e.reason.error()}")
+  }
 }
 
 // Call this only when the marbler has agreed to lose what the file holds.
@@ -43,8 +51,8 @@ pub fn Desk.print_over(edit self, take print: Print, path: Path) {
 
   target = Target.replacing(path) catch e {
     return match e {
-      LeadsOut(reason) => @report_unprinted("{reason}")
-      io.Error(problem) => @report_unprinted("{problem.reason.error()}")
+      LeadsOut(reason) => @report_unprinted(print, "{reason}")
+      io.Error(problem) => @report_unprinted(print, "{problem.reason.error()}")
     }
   }
 
@@ -69,7 +77,7 @@ pub fn Desk.carry_on_printing(edit self, take print: Print, target: Target) {
   print_file.save(target, print.encode()) catch e {
     return match e {
       Occupied(_) => @dialog = :replace_print(print, target.path)
-      io.Error(problem) => @report_unprinted("{problem.reason.error()}")
+      io.Error(problem) => @report_unprinted(print, "{problem.reason.error()}")
     }
   }
 
@@ -84,8 +92,9 @@ pub fn Desk.call_off_print(edit self) {
   @go_back()
 }
 
-// This leaves out the name, since a long one would push the reason off the row.
-fn Desk.report_unprinted(edit self, reason: Str) {
+// Says why, and asks for another name. This leaves out the name that was tried, since a long one
+// would push the reason off the row.
+fn Desk.report_unprinted(edit self, take print: Print, reason: Str) {
   @app.notice = "Not printed: {reason}"
-  @go_back()
+  @dialog = :name_print(print, "")
 }

@@ -1,13 +1,13 @@
 // These tests lift prints through the keys, and read the files. They have the ticket's cases, but
 // the one for laying the paper is in src/keys.tests, and signals are in src/main.tests.
 import file_details
-import system { FakeDisk }
+import system { FakeDisk, FakeStdout }
 import extra/term_ui as ui
 import ./png_reader { Image }
 import ./print_command
 import ./window { Window }
 
-with Fs, Disk, FileInfo, FileControl = FakeDisk.new()
+with Fs, Disk, FileInfo, FileControl = FakeDisk.new(), Stdout, Console = FakeStdout.new()
 
 const escape = "\x1b"
 const name_question = "Name the print"
@@ -137,6 +137,7 @@ test "with the disk full, printing says why it failed, and leaves no file and th
   before = copy window.desk.app.tray
   Fs.free_bytes = each(0, 10_000)
   expect last_row(window.press("P\r{"long".repeat(30)}\r")) == "Not printed: the disk is full"
+  expect last_row(window.press(escape)) == "Not printed: it was called off."
   expect Fs.files.is_empty() and window.desk.app.tray == before and window.desk.dialog is none
 }
 
