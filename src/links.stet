@@ -28,23 +28,28 @@ pub fn follow_links(path: Path) -> Path {
   here = io.real_path(".") catch io.Error { reason: :missing, .. } { return path }
   folder = here.split('/').filter(name => not name.is_empty()).map(name => "{name}")
   var walk = Walk { folder, place: folder }
-  walk.go(path.display()) catch e { fail io.error(path, e.reason) }
-  if walk.is_inside() {
-    // A name that was typed or listed starts with ./, and the library follows any other path's
-    // links.
-    needs_target = walk.links_followed > 0 and path.display().starts_with("./")
-    return if needs_target { walk.path() else path } else { path }
+
+  // A name that was typed or listed starts with ./, and the library follows any other path's links.
+  needs_target = path.display().starts_with("./")
+  walk.go(path.display()) catch e {
+    if needs_target { fail io.error(path, e.reason) }
+    return path
   }
 
-  if walk.was_led_out { fail LeadsOut {} }
-  if same_link_here(path) is some(link) { follow_links(link) } else { path }
+  // A path such as $PWD/a.marble can reach the working folder by a name that the walk doesn't know.
+  if not walk.is_inside() and not walk.was_led_out and name_of_link_here(path) is some(name) {
+    walk.go("{here}/{name}")
+  }
+
+  if walk.was_led_out and not walk.is_inside() { fail LeadsOut {} }
+  if needs_target and walk.links_followed > 0 { walk.path() else path } else { path }
 }
 
-// A path such as $PWD/a.marble can reach the working folder by a name that the walk doesn't know.
-fn same_link_here(path: Path) -> Path? {
+// Returns a path's last name, if that's a link in the working folder.
+fn name_of_link_here(path: Path) -> Text? {
+  name = system.decode_file_name((try path.name()).bytes)
   found = try io.stat_no_follow(path)
-  link: Path = "./{try path.name()}"
-  if found.kind is :link and io.stat_no_follow(link) == found { link } else { none }
+  if found.kind is :link and io.stat_no_follow("./{name}") == found { name } else { none }
 }
 
 fn Walk.is_inside(self) -> Bool { is_within(@place, @folder) }
