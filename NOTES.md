@@ -1,10 +1,9 @@
 # Notes
 
 ## Open questions about the spec
-- What should `--print` do if the print's name is taken? Rule 9 takes a `y`, and it reads no keys. So
-  here the file is kept, and that sheet counts as not printed. To print it afresh, remove the old print.
-- What's the exit code when Ctrl-C or a signal stops `--print`? Here it ends by that signal, and not
-  with 1, so that a script that runs it stops too.
+- Does a link lead out if it comes back by way of another link that's outside the working folder, as
+  `ln -s $PWD/a.marble` does where `$PWD` has a link in it? Here it does, since the program can't look
+  out there. A link that only passes through the folders above, such as `../work/a.marble`, is followed.
 
 ## Rules that must always hold
 1. Inks never blend. Each spot of the bath shows one ink that I dropped, or bare water.
@@ -40,7 +39,8 @@
 - One undo takes back a whole pull of the needle, from where it went in, or a whole flick of the
   brush. Clearing, a change of palette and laying the paper differently can be undone too, and so can
   a reopened sheet's moves. Opening a sheet can't be.
-- Any other change to the sheet lifts the needle. A drop or the brush also puts the comb down.
+- Any other change to the sheet lifts the needle, and so do `u` and `r` even if they find nothing to
+  do. A drop or the brush also puts the comb down.
 - A new step after an undo discards what could have been redone.
 - A change of palette recolors the whole sheet, and is saved with it.
 - `.marble` is added to a typed name, which can't contain a `/`. So if the sheet's own file is `old`,
@@ -48,7 +48,8 @@
 - A name on the command line gets `.marble` too, unless it already ends so, has a `/` in it, or is
   exactly the name of a file that exists. A folder doesn't count as a file.
 - A save through a link writes the file that the link then leads to, and leaves the link a link,
-  however the sheet was opened or named. If that file is missing, the save makes it.
+  however the sheet was opened or named. If that file is missing, the save makes it. A message about
+  trouble with that file may name it, and not the link.
 - A link that leads out of the working folder can't be opened, saved to or printed. Name its target
   instead. Just one line says so, in the last row or on standard error. It names the sheet, and says
   `a link leads out of the working folder`.
@@ -71,9 +72,10 @@
 - Quitting, opening, clearing and the rescue go by what the sheet's file holds at that moment. If it's
   missing, can't be read or holds anything else, the sheet is unsaved. The status row only goes by
   what was last opened or saved.
-- After Ctrl-C, a signal or a closed terminal, an unsaved sheet is kept as `rescued-N.marble` in the
-  working folder. If that fails, its JSON is printed, and no other folder is tried. A signal waits for
-  the screen to close, however long a painting or the terminal takes.
+- After Ctrl-C, a closed terminal, SIGINT, SIGTERM, SIGHUP or SIGQUIT, an unsaved sheet is kept as
+  `rescued-N.marble` in the working folder. If that fails, its JSON is printed, and no other folder is
+  tried. Those signals wait for the screen to close, however long a painting or the terminal takes. Any
+  other that ends the program, such as SIGUSR1, SIGALRM or SIGKILL, rescues nothing.
 - If the status row doesn't fit, the sheet's name gives way first, and ends in `…` if any of it
   shows. Then the rest gives way to `unsaved`, from the right.
 - A message in the last row lasts until the next command, `q`, or the next key in a dialog.
@@ -121,7 +123,10 @@
 - A sheet gets no print if it's missing, unreadable, not a sheet or without moves, or if its print's
   name is refused or taken, even by an earlier print of the same run. One line on standard error
   names each sheet that isn't printed and says why, and the rest are still printed.
+- If a print's name is taken, the file is kept, since there's nobody to press `y`. That sheet counts as
+  not printed. To print it afresh, remove the old print.
 - The exit code is 0 if every sheet was printed, and otherwise 1. It's 2 for `--print` with no name,
   and for two names without it.
 - Ctrl-C or a signal stops it within about a second. Finished prints stay, and the sheets that are
-  left are named as called off.
+  left are named as called off. It then ends by that signal, and not with 1, so that a script that runs
+  it stops too.
