@@ -2,6 +2,7 @@
 import file_details
 import sim
 import system { FakeDisk }
+import extra/term_ui as ui
 import ./window { Window }
 
 with Fs, Disk, FileInfo, FileControl = FakeDisk.new()
@@ -167,7 +168,8 @@ test "a save through any link asks and writes just as a save to a plain file doe
   starts_on_file: Bool,
 ) {
   names = make_links_to_a() + ["a"]
-  var linked = Window {}, plain = Window {}
+  var linked = Window { session: ui.Session.new((24, 8)) }
+  var plain = Window { session: ui.Session.new((24, 8)) }
   if starts_on_file {
     linked.desk.start_on(sheet_file.path_for_name(sim.one_of(names)))
     plain.desk.start_on(sheet_file.path_for_name("b"))
