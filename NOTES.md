@@ -1,10 +1,5 @@
 # Notes
 
-## Open questions about the spec
-- Does a link lead out if it comes back by way of another link that's outside the working folder, as
-  `ln -s $PWD/a.marble` does where `$PWD` has a link in it? Here it does, since the program can't look
-  out there. A link that only passes through the folders above, such as `../work/a.marble`, is followed.
-
 ## Rules that must always hold
 1. Inks never blend. Each spot of the bath shows one ink that I dropped, or bare water.
 2. Nothing paints over my ink. A drop, a needle or a comb only moves it, and each ink keeps its area.
