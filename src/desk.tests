@@ -3,16 +3,13 @@ import file_details
 import sim
 import system { FakeDisk }
 import extra/term_ui as ui
-import ./window { Window }
+import ./samples { moves_in }
+import ./window { Window, escape, replace_question }
 
 with Fs, Disk, FileInfo, FileControl = FakeDisk.new()
 
-const escape = "\x1b"
 const unsaved_question = "This sheet isn't saved"
 const name_question = "Save the sheet as"
-const replace_question = "Replace the file?"
-
-fn moves_in(path: Path) -> Int { sheet_file.load(path).moves.size }
 
 fn moves_in_tray(window: Window) -> Int { window.desk.app.tray.sheet.moves.size }
 
@@ -157,13 +154,6 @@ fn make_links_to_a() -> List<Text> {
   ["beside", "chained", "absolute", "around", "winding"]
 }
 
-// Types the keys without waiting for the picture, and returns whether they led to a question.
-fn Window.is_asked_after(edit self, keys: Str) -> Bool {
-  @session.send_keys(keys)
-  _ = @screen_in(0s)
-  @desk.dialog is not none
-}
-
 test "a save through any link asks and writes just as a save to a plain file does" (
   starts_on_file: Bool,
 ) {
@@ -183,11 +173,15 @@ test "a save through any link asks and writes just as a save to a plain file doe
     }
 
     keys = sim.one_of([" S@\r", "S@\r", " xd S@\r", " s"])
-    is_asked = plain.is_asked_after(keys.replace("@", "b"))
-    expect linked.is_asked_after(keys.replace("@", sim.one_of(names))) == is_asked
+    _ = plain.press_without_waiting(keys.replace("@", "b"))
+    _ = linked.press_without_waiting(keys.replace("@", sim.one_of(names)))
+    is_asked = plain.desk.dialog is not none
+    expect (linked.desk.dialog is not none) == is_asked
     if is_asked {
       answer = sim.one_of(["y{escape}", escape])
-      expect not plain.is_asked_after(answer) and not linked.is_asked_after(answer)
+      _ = plain.press_without_waiting(answer)
+      _ = linked.press_without_waiting(answer)
+      expect plain.desk.dialog is none and linked.desk.dialog is none
     }
 
     expect Fs.files.get("a.marble") == Fs.files.get("b.marble")

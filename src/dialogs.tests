@@ -5,7 +5,7 @@ import json
 import sim
 import system { FakeDisk }
 import ./sheet { Sheet }
-import ./window { Window }
+import ./window { Window, escape, last_row }
 
 with Fs, Disk, FileInfo, FileControl = FakeDisk.new()
 
@@ -32,10 +32,7 @@ type Marbler {
 
 fn Marbler.sheet_in_tray(self) -> Sheet { @window.desk.app.tray.sheet }
 
-fn Marbler.press(edit self, keys: Str) {
-  @window.session.send_keys(keys, uses_alt: false)
-  @screen = @window.screen_in(0s)
-}
+fn Marbler.press(edit self, keys: Str) { @screen = @window.press_without_waiting(keys) }
 
 fn Marbler.note_step(edit self, label: Int) {
   @labels.truncate(@at + 1)
@@ -65,8 +62,6 @@ fn expect_on_disk(folder: Folder) {
   expect Fs.files.size == folder.size
   for name, sheet in folder { expect json.decode_saved<Sheet>(Fs.files[name]) == sheet }
 }
-
-const escape = "\x1b"
 
 // Expects a question, with nothing lost yet, and gives one of these answers to it.
 fn Marbler.answer(edit self, folder: Folder, question: Str, answers: [Str]) -> Text {
@@ -212,7 +207,7 @@ fn Marbler.act(edit self, edit folder: Folder, key: Char) {
   expect_on_disk(folder)
 
   // The last row is about this action, or else it has the keys.
-  expect @screen.trim_end().lines().last() is some(row) and row.starts_with(@notice else "←↑↓→")
+  expect last_row(@screen).starts_with(@notice else "←↑↓→")
 }
 
 // Something other than a tray removes a file, or copies one over another.

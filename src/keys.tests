@@ -2,24 +2,9 @@
 import system { FakeDisk }
 import extra/term_ui as ui
 import ./paper { Paper, starting_paper }
-import ./window { Window }
+import ./window { Window, escape, last_row, screen_after, window_after }
 
 with Fs, Disk, FileInfo, FileControl = FakeDisk.new()
-
-const escape = "\x1b"
-
-fn after(keys: Str) -> Window {
-  var window = Window {}
-  _ = window.press(keys)
-  window
-}
-
-fn screen_after(keys: Str) -> Text {
-  var window = Window {}
-  window.press(keys)
-}
-
-fn last_row(screen: Str) -> Text { screen.lines()[23] }
 
 // Returns the left, top, right and bottom of the outline, which has to be whole.
 fn outline(screen: Str) -> (Int, Int, Int, Int) {
@@ -50,10 +35,10 @@ test "P puts down the needle or the comb, and shows the paper's outline, shape, 
 }
 
 test "keys turn, size and move the paper, and leave the cursor and the sheet alone" {
-  window = after(" Ptt-L\x1b[A\x1b[1;2Bh")
+  window = window_after(" Ptt-L\x1b[A\x1b[1;2Bh")
   expect window.desk.app.tool == :paper(Paper { shape: :square, size: 3, x: 1500, y: 1500 })
-  expect window.desk.app.cursor == after("").desk.app.cursor
-  expect window.desk.app.tray == after(" ").desk.app.tray and window.desk.app.drop_size == 2
+  expect window.desk.app.cursor == window_after("").desk.app.cursor
+  expect window.desk.app.tray == window_after(" ").desk.app.tray and window.desk.app.drop_size == 2
 }
 
 test "the view holds the whole outline through a resize, and is as before afterward" {
@@ -72,7 +57,7 @@ test "the view holds the whole outline through a resize, and is as before afterw
 
 test "every other command puts the paper away first, and forgets the adjustments" {
   key = each(" ", "b", "n", "c", "p", "3", "u", "r", "x", "s", "S", "o", "q")
-  var plain = after("  "), adjusted = after("  Pt+ll")
+  var plain = window_after("  "), adjusted = window_after("  Pt+ll")
   expect adjusted.press(key) == plain.press(key)
   expect adjusted.desk.app.tray == plain.desk.app.tray
   expect adjusted.desk.app.tray.sheet.paper == starting_paper
@@ -83,7 +68,7 @@ test "s with the paper in hand saves it as it was last laid" {
 }
 
 test "the paper stays in hand through the help, and through a key that's no command" {
-  var window = after(" P+?")
+  var window = window_after(" P+?")
   expect window.press(escape) == screen_after(" P+") and window.press("z") == screen_after(" P+")
 }
 
@@ -92,7 +77,7 @@ test "t and Enter aren't commands without the paper" {
 }
 
 test "the paper is part of the sheet, and laying it differently is one change" {
-  var window = after("     sa\r")
+  var window = window_after("     sa\r")
   expect not window.press("P+{escape}").contains("unsaved")
   expect window.press("P").contains("size 4")
   expect window.press("+\r{escape}").contains("unsaved") and Fs.files.keys() == ["a.marble"]
@@ -106,9 +91,10 @@ test "the paper is part of the sheet, and laying it differently is one change" {
 }
 
 test "a sheet reopens with its paper, which undo doesn't take off it" {
-  var window = after(" PtL\r{escape}")
+  var window = window_after(" PtL\r{escape}")
   _ = window.press("sa\r")
-  expect after("o\ru P").desk.app.tool == :paper(Paper { shape: :tall, size: 4, x: 2500, y: 0 })
+  expect window_after("o\ru P").desk.app.tool
+    == :paper(Paper { shape: :tall, size: 4, x: 2500, y: 0 })
 }
 
 test "at 80 by 24, each tool's hints fit whole and name P" {

@@ -2,7 +2,7 @@
 // folder. Anything in the log would be left on the marbler's terminal.
 import system { FakeDisk, FakeLog, FakeStdout }
 import ./print_command
-import ./window { Window }
+import ./window { Window, last_row, replace_question }
 
 with Fs, Disk, FileInfo, FileControl = FakeDisk.new(),
   Log = FakeLog.new(),
@@ -38,14 +38,12 @@ fn expect_nothing_changed_outside() {
   expect io.read("/hereafter/one.marble") == outside_sheet
 }
 
-fn Window.last_row_after(edit self, keys: Str) -> Text { @press(keys).lines()[23] }
-
 test "the tray refuses to open or save through a link out, and says why in the last row alone" {
   make_link_out("out.marble")
   var window = Window {}
-  expect window.last_row_after("o\r") == "Can't open ./out.marble: {reason}"
-  expect window.last_row_after(" sout\r") == "Not saved: ./out.marble: {reason}"
-  expect window.last_row_after("sa\rSout\r") == "Not saved: ./out.marble: {reason}"
+  expect last_row(window.press("o\r")) == "Can't open ./out.marble: {reason}"
+  expect last_row(window.press(" sout\r")) == "Not saved: ./out.marble: {reason}"
+  expect last_row(window.press("sa\rSout\r")) == "Not saved: ./out.marble: {reason}"
   expect Log.lines.is_empty()
   expect_nothing_changed_outside()
 }
@@ -53,13 +51,13 @@ test "the tray refuses to open or save through a link out, and says why in the l
 test "a link out is refused even if it takes a file's place while the tray is using that" {
   var owner = Window {}, other = Window {}
   _ = owner.press(" sa\r")
-  expect other.press("bsa\r").contains("Replace the file?")
+  expect other.press("bsa\r").contains(replace_question)
   io.remove("a.marble")
   make_link_out("a.marble")
 
-  expect other.last_row_after("y") == "Not saved: ./a.marble: {reason}"
-  expect owner.last_row_after("qs") == "Not saved: ./a.marble: {reason}"
-  expect owner.last_row_after("Sb\r") == "Saved ./b.marble" and Log.lines.is_empty()
+  expect last_row(other.press("y")) == "Not saved: ./a.marble: {reason}"
+  expect last_row(owner.press("qs")) == "Not saved: ./a.marble: {reason}"
+  expect last_row(owner.press("Sb\r")) == "Saved ./b.marble" and Log.lines.is_empty()
   expect_nothing_changed_outside()
 }
 
@@ -86,7 +84,7 @@ test "a print isn't written through a link out, and the rescue passes one by" {
   make_link_out("rescued-1.marble")
   file_details.make_symlink("rescued-1.marble", "out.png")
   var window = Window {}
-  expect window.last_row_after(" P\rout\ry") == "Not printed: {reason}"
+  expect last_row(window.press(" P\rout\ry")) == "Not printed: {reason}"
   expect rescue(window.desk.app.tray.sheet) == "rescued-2.marble" and Log.lines.is_empty()
   expect_nothing_changed_outside()
 }

@@ -5,6 +5,7 @@ import sockets { FakeSignals }
 import system { FakeDisk, FakeEnv, FakeLog, FakeStdin, FakeStdout }
 import tasks
 import unix { FakeTerminal, SignalKind }
+import ./samples { moves_in }
 import ./sheet_file
 
 with Env = FakeEnv.new(),
@@ -58,8 +59,6 @@ fn play(arguments: [Text], keys: Str) {
   Signals.after(1h, :term)
   expect main() == 0
 }
-
-fn moves_in(path: Path) -> Int { sheet_file.load(path).moves.size }
 
 test "a sheet reopens by the name that it was saved under" {
   run_as_written()

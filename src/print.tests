@@ -5,7 +5,8 @@ import ./png_reader
 import ./samples { Kind, any_moves }
 import ./sheet { Drop, Move, Palette, Spot }
 
-// Returns the center of a pixel as the ticket describes it, from the paper's top left corner.
+// Measures to a pixel's center from the paper's top left corner, where the code starts from its
+// center.
 fn center_of(paper: Paper, column: Int, line: Int) -> Point {
   scale = 2500.0 * F64(paper.size) / 2480.0
   left = F64(paper.x) - scale * F64(paper.shape.columns) / 2.0

@@ -1,27 +1,18 @@
-// These tests make sheets through the tray's keys, and print them. They have the ticket's cases,
-// but the command line itself is in src/main.tests.
+// These tests make sheets through the tray's keys, and print them. The command line itself is
+// in src/main.tests.
 import file_details
 import system { FakeDisk, FakeLog, FakeStdout }
 import tasks
 import ./png_reader
-import ./window { Window }
+import ./samples { old_sheet }
+import ./window { window_after }
 
 with Fs, Disk, FileInfo, FileControl = FakeDisk.new(),
   Log = FakeLog.new(),
   Stdout, Console = FakeStdout.new()
 
-// This is one drop, as it was saved before there was paper.
-const old_sheet =
-  `{"palette":"istanbul","moves":[{"drop":{"center":{"x":0,"y":0},"radius":1250,"ink":0}}]}`
-
-// The keys go one at a time, or an Esc and the key after it would be read as one.
-fn play(keys: Str) {
-  var window = Window {}
-  for key in keys.chars { _ = window.press("{key}") }
-}
-
 test "one drop prints as a disc in the middle" {
-  play(" sone\r")
+  _ = window_after(" sone\r")
   expect run(["one"]) == 0 and Stdout.out == "Printed ./one.png\n" and Log.lines.is_empty()
   image = png_reader.decode(io.read("one.png"))
   expect image.columns == 3508 and image.lines == 2480
@@ -29,7 +20,7 @@ test "one drop prints as a disc in the middle" {
 }
 
 test "a print has the sheet's saved paper and palette" {
-  play(" pPtLj\r\x1bsoff\r")
+  _ = window_after(" pPtLj\r\x1bsoff\r")
   expect run(["off.marble"]) == 0
   image = png_reader.decode(io.read("off.png"))
   expect image.columns == 2480 and image.lines == 3508
@@ -38,13 +29,14 @@ test "a print has the sheet's saved paper and palette" {
 
 test "feathers print just as they do from the tray" {
   set_time_limit(120s)
-  play("bbbcjkP\rtray\rsf\r")
+  var window = window_after("bbbcjkP\rtray\r")
+  _ = window.press("sf\r")
   expect run(["f"]) == 0 and io.read("f.png") == io.read("tray.png")
 }
 
 test "sheets are printed in order, into the working folder, and are left as they were" {
   io.save("heart.marble", old_sheet)
-  play("  swaves\r")
+  _ = window_after("  swaves\r")
   waves = io.read("waves.marble")
   io.make_folders("art")
   io.rename("waves.marble", "art/waves.marble")
@@ -58,8 +50,8 @@ test "sheets are printed in order, into the working folder, and are left as they
 }
 
 test "each sheet that can't be printed is named, and the rest are still printed" {
-  play(" sone\r")
-  play("sbare\r")
+  _ = window_after(" sone\r")
+  _ = window_after("sbare\r")
   io.save("junk.marble", "junk")
   expect run(["gone", "junk", "one", "bare"]) == 1 and Stdout.out == "Printed ./one.png\n"
   expect Log.lines is [gone, junk, bare]
@@ -80,7 +72,7 @@ test "a sheet gets no print if it's unreadable, if the name is refused, or if th
 }
 
 test "a bath that was only combed prints as bare water" {
-  play("cjscombed\r")
+  _ = window_after("cjscombed\r")
   expect run(["combed"]) == 0
   png_reader.decode(io.read("combed.png")).expect_rings((0, 0), [], 0xdccba4)
 }
@@ -106,7 +98,7 @@ test "nothing is replaced: not an old print, a link, or a sheet that has its pri
 
 test "of two sheets with one name, only one is printed, in one run or in two at once" {
   set_time_limit(120s)
-  play(" Ptt\r\x1bsa\r")
+  _ = window_after(" Ptt\r\x1bsa\r")
   io.make_folders("art")
   io.save("art/a.marble", old_sheet)
   runs: List<List<Path>> = if each(true, false) {

@@ -1,28 +1,24 @@
-// These tests lift prints through the keys, and read the files. They have the ticket's cases, but
-// the one for laying the paper is in src/keys.tests, and signals are in src/main.tests.
+// These tests lift prints through the keys, and read the files. Placing the paper is in
+// src/keys.tests, and signals are in src/main.tests.
 import file_details
 import system { FakeDisk, FakeStdout }
 import extra/term_ui as ui
 import ./png_reader { Image }
 import ./print_command
-import ./window { Window }
+import ./samples { old_sheet }
+import ./window { Window, escape, last_row, replace_question }
 
 with Fs, Disk, FileInfo, FileControl = FakeDisk.new(), Stdout, Console = FakeStdout.new()
 
-const escape = "\x1b"
 const name_question = "Name the print"
-const replace_question = "Replace the file?"
 const water = 0xdccba4
 const inks = [0x1e3a6e, 0xfdf8ec, 0xb22c30, 0xe2a02a, 0x1c787c]
 
 fn image_in(path: Path) -> Image { png_reader.decode(io.read(path)) }
 
-fn last_row(screen: Str) -> Text { screen.lines().last() else "" }
-
 // Types the keys, and lets the print that they start get partway.
 fn Window.start_printing(edit self, keys: Str) -> Text {
-  @session.send_keys(keys)
-  _ = @screen_in(0s)
+  _ = @press_without_waiting(keys)
   @screen_in(1ms)
 }
 
@@ -75,16 +71,15 @@ test "a reopened sheet gives the same print in another window, and is still save
 }
 
 test "a sheet from before there was paper prints under its own name, and its file is left alone" {
-  saved = `{"palette":"istanbul","moves":[{"drop":{"center":{"x":0,"y":0},"radius":1250,"ink":0}}]}`
   io.make_folders("art")
-  io.save("art/heart.marble", saved)
+  io.save("art/heart.marble", old_sheet)
   var window = Window {}
   window.desk.start_on("art/heart.marble")
   expect not window.press("P\r\r").contains("unsaved")
   image = image_in("heart.png")
   expect image.columns == 3508 and image.lines == 2480
   _ = window.press("q")
-  expect window.session.has_quit() and io.read("art/heart.marble") == saved
+  expect window.session.has_quit() and io.read("art/heart.marble") == old_sheet
 }
 
 test "progress shows, other keys are ignored, and Esc leaves the old file and no other" {

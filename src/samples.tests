@@ -1,7 +1,13 @@
-// Drawn moves for tests. Generated `Move`s are mostly tiny or far apart, but these are of the sizes
-// that the tools make, and close enough to meet one another.
+// Sheets and moves for tests.
 import sim
 import ./sheet { Comb, Direction, Drop, Move, Spot, ink_count }
+import ./sheet_file
+
+// This is one drop, as it was saved before there was paper.
+pub const old_sheet =
+  `{"palette":"istanbul","moves":[{"drop":{"center":{"x":0,"y":0},"radius":1250,"ink":0}}]}`
+
+pub fn moves_in(path: Path) -> Int { sheet_file.load(path).moves.size }
 
 fn any_spot(reach: Int) -> Spot {
   Spot { x: Sim.below(2 * reach + 1) - reach, y: Sim.below(2 * reach + 1) - reach }
@@ -14,6 +20,8 @@ fn any_drop(reach: Int) -> Drop {
 pub type Kind = drop | spatter | pull | comb
 
 // Returns a move that starts no further than `reach` from the center, across or down.
+// Generated `Move`s are mostly tiny or far apart, but these are of the sizes that the tools make,
+// and close enough to meet one another.
 pub fn any_move(kind: Kind, reach: Int) -> Move {
   match kind {
     :drop => :drop(any_drop(reach))

@@ -7,14 +7,9 @@ import ./flow { Point }
 import ./samples { Kind, any_moves }
 import ./sheet { Palette, Sheet }
 import ./sheet_file
-import ./window { Window }
+import ./window { Window, screen_after }
 
 with Fs, Disk, FileInfo, FileControl = FakeDisk.new()
-
-fn screen_after(keys: Str) -> Text {
-  var window = Window {}
-  window.press(keys)
-}
 
 fn middle_row(screen: Str) -> Text { screen.lines()[11].trim() }
 
@@ -156,8 +151,7 @@ test "a save that fails says why, and the sheet stays unsaved" {
 
 fn quits_after(keys: Str) -> Bool {
   var window = Window {}
-  window.session.send_keys(keys, uses_alt: false)
-  _ = window.screen_in(0s)
+  _ = window.press_without_waiting(keys)
   window.session.has_quit()
 }
 
@@ -311,8 +305,7 @@ test "a held undo isn't painted key by key, even if each undo changes the zoom" 
   _ = window.press("")
   before = copy window.easel.picture
 
-  window.session.send_keys("uu")
-  _ = window.screen_in(0s)
+  _ = window.press_without_waiting("uu")
   expect window.easel.picture == before and before?.viewport != window.desk.app.viewport
 }
 
@@ -325,8 +318,7 @@ test "no key waits for a painting, and the picture catches up once the keys stop
   before = copy window.easel.picture
   for _ in 0..30 {
     keys = sim.one_of([" ", "b", "H", "J", "n", "c", "p", "u", "uu", "r", "xd", "o\rd"])
-    window.session.send_keys(keys)
-    _ = window.screen_in(0s)
+    _ = window.press_without_waiting(keys)
     expect window.easel.picture == before
   }
 

@@ -22,7 +22,7 @@ import zlib
 PROGRAM = os.path.abspath(os.environ["PROGRAM"])
 STYLE = re.compile(rb"\x1b\[[0-9;:]*m")
 
-# The ticket says "about a second". This leaves room for a busy machine.
+# README.md says "about a second". This leaves room for a busy machine.
 PROMPTLY = 2
 
 # These keys make a sheet of 2,000 needle steps, whose print takes most of a minute.
