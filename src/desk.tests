@@ -1,10 +1,9 @@
-// These tests type into the view, and check which questions are asked and what each file holds.
+// Saving, quitting, opening and clearing through the keys: which questions are asked, and what each
+// file then holds. src/dialogs.tests tries random mixes of those against a model.
 import file_details
-import sim
 import system { FakeDisk }
-import extra/term_ui as ui
 import ./samples { moves_in }
-import ./window { Window, escape, replace_question }
+import ./window { Window, escape, replace_question, screen_after }
 
 with Fs, Disk, FileInfo, FileControl = FakeDisk.new()
 
@@ -12,6 +11,127 @@ const unsaved_question = "This sheet isn't saved"
 const name_question = "Save the sheet as"
 
 fn moves_in_tray(window: Window) -> Int { window.desk.app.tray.sheet.moves.size }
+
+test "a sheet is saved by name, reopened in another window and worked on" {
+  var first = Window {}, second = Window {}
+  expect first.press("p   KnJJncj").contains("unsaved")
+  expect first.press("sheart\r").contains("Saved ./heart.marble")
+  _ = first.press("Sa copy\r")
+
+  expect second.press("o").contains("a copy")
+  opened = second.press("\x1b[B\r")
+  expect opened.contains("iznik  heart.marble") and not opened.contains("unsaved")
+  expect second.desk.app.tray.sheet == first.desk.app.tray.sheet
+
+  expect second.press("uubs").contains("Saved ./heart.marble")
+  expect moves_in("heart.marble") == 4
+}
+
+test "another sheet is replaced only after a yes" {
+  _ = screen_after(" sa\r")
+  var window = Window {}
+  expect window.press("  sa.marble\r").contains(replace_question)
+  expect window.press("\r \x1b").contains("unsaved") and moves_in("a.marble") == 1
+  expect window.press("sa\rn").contains(name_question)
+  expect window.press("a\ry").contains("Saved") and moves_in("a.marble") == 2
+}
+
+test "the keys under the question about replacing fit on one line" {
+  _ = screen_after(" sa\r")
+  expect screen_after(" sa\r").contains("y replace it  n use another name  escape go back")
+}
+
+test "a file that another window has saved since is replaced only after a yes" {
+  var window = Window {}
+  _ = window.press(" sa\r")
+  _ = screen_after("o\rbs")
+  expect window.press(" s").contains(replace_question)
+}
+
+test "a new sheet in a cleared bath isn't saved over the last one" {
+  expect screen_after(" sa\rxbs").contains(name_question)
+  expect screen_after(" sb\rxubs").contains("Saved ./b.marble")
+}
+
+test "nor is one that's started after undoing the clearing that started the saved one" {
+  expect screen_after(" xdbsa\ruuxd s").contains(name_question)
+  expect sheet_file.load("a.marble").moves is [:spatter(_)]
+
+  // Redo goes back to the saved sheet itself, which keeps its file.
+  expect screen_after(" xdbsb\ruurr s").contains("Saved ./b.marble")
+}
+
+test "a name that won't do is refused, and so is a file that isn't a sheet" {
+  expect screen_after("o").contains("no saved sheets")
+  expect screen_after(" s{each("", " ", "../a")}\r").contains("Type a name") and Fs.files.is_empty()
+
+  Fs.files["list.marble"] = copy "milk".bytes
+  expect screen_after("o\r").contains("list.marble isn't a marbled sheet")
+}
+
+test "a save that fails says why, and the sheet stays unsaved" {
+  Fs.free_bytes = 0
+  screen = screen_after(" sa\r")
+  expect screen.contains("Not saved") and screen.contains("unsaved")
+}
+
+fn quits_after(keys: Str) -> Bool {
+  var window = Window {}
+  _ = window.press_without_waiting(keys)
+  window.session.has_quit()
+}
+
+test "q asks first if there's unsaved work" {
+  expect quits_after("q") and quits_after(" uq") and quits_after(" sa\rq")
+  expect not quits_after(" q") and not quits_after(" qq\r ") and not quits_after(" sb\rpq")
+  expect quits_after(" qd") and quits_after(" qsc\r")
+  expect sheet_file.names() == ["a.marble", "b.marble", "c.marble"]
+}
+
+test "a quit that was called off doesn't happen at the next save" {
+  expect not quits_after(" q\x1bsa\r") and not quits_after(" qs\x1bsb\r")
+}
+
+test "a quit is called off if its save fails" {
+  Fs.free_bytes = 0
+  expect not quits_after(" qsa\r")
+}
+
+test "a file that can't be replaced keeps its sheet, and the quit is called off" {
+  _ = screen_after(" sa\r")
+  Fs.free_bytes = 0
+  expect not quits_after("  qsa\ry") and moves_in("a.marble") == 1
+}
+
+test "opening a sheet asks first if there's unsaved work" {
+  _ = screen_after(" sa\r")
+  var window = Window {}
+  expect window.press("   o\r").contains(unsaved_question)
+  expect window.press("sb\r").contains("istanbul  a.marble")
+  expect moves_in("b.marble") == 3 and window.desk.app.tray.sheet.moves.size == 1
+}
+
+test "a sheet that was given up for one that can't be opened stays in the tray, still unsaved" {
+  _ = screen_after(" sa\r")
+  var window = Window {}
+  _ = window.press("  o\r")
+  if each(true, false) { Fs.files["a.marble"] = copy "milk".bytes } else { io.remove("a.marble") }
+
+  screen = window.press("d")
+  expect screen.contains("Can't open") or screen.contains("isn't a marbled sheet")
+  expect window.desk.app.tray.sheet.moves.size == 2 and window.press("q").contains(unsaved_question)
+}
+
+test "a reopened sheet that's undone to bare water keeps its palette, and has no more to undo" {
+  _ = screen_after("pp sa\r")
+  screen = screen_after("o\ruu")
+  expect screen.contains("tulip") and screen.contains("nothing to undo")
+}
+
+test "an offer to bring the cleared sheet back doesn't outlast opening another" {
+  _ = screen_after(" sa\r")
+  expect screen_after("bxd").contains("Press u") and not screen_after("bxdo\r").contains("Press u")
+}
 
 test "x asks before it clears an unsaved sheet, and undo brings back one that was discarded" {
   var window = Window {}
@@ -132,60 +252,4 @@ test "a sheet whose own file is out of reach can be saved under another name" {
   var window = five_drops_saved_as_a()
   Fs.denied = ["a.marble"]
   expect window.press("Sb\r").contains("Saved ./b.marble") and moves_in("b.marble") == 5
-}
-
-test "x in an empty bath leaves the needle in, and a clearing lifts it" {
-  var window = Window {}
-  before = window.press("n")
-  expect window.press("x") == before and window.desk.app.tool is :needle(_)
-  expect not window.press("jxd").contains("▼") and moves_in_tray(window) == 0
-}
-
-// Makes links that all lead to a.marble, each in another way, and returns their names.
-fn make_links_to_a() -> List<Text> {
-  io.make_folders("art/deep")
-  file_details.make_symlink("art/deep", "shelf")
-  file_details.make_symlink("../a.marble", "art/up")
-  file_details.make_symlink("a.marble", "beside.marble")
-  file_details.make_symlink("./beside.marble", "chained.marble")
-  file_details.make_symlink("/here/a.marble", "absolute.marble")
-  file_details.make_symlink("../here/a.marble", "around.marble")
-  file_details.make_symlink("shelf/../up", "winding.marble")
-  ["beside", "chained", "absolute", "around", "winding"]
-}
-
-test "a save through any link asks and writes just as a save to a plain file does" (
-  starts_on_file: Bool,
-) {
-  names = make_links_to_a() + ["a"]
-  var linked = Window { session: ui.Session.new((24, 8)) }
-  var plain = Window { session: ui.Session.new((24, 8)) }
-  if starts_on_file {
-    linked.desk.start_on(sheet_file.path_for_name(sim.one_of(names)))
-    plain.desk.start_on(sheet_file.path_for_name("b"))
-  }
-
-  for _ in 0..12 {
-    meddling = Sim.below(6)
-    for file in ["a.marble", "b.marble"] {
-      if meddling == 4 { io.remove("./{file}") }
-      if meddling == 5 { io.save("./{file}", "milk") }
-    }
-
-    keys = sim.one_of([" S@\r", "S@\r", " xd S@\r", " s"])
-    _ = plain.press_without_waiting(keys.replace("@", "b"))
-    _ = linked.press_without_waiting(keys.replace("@", sim.one_of(names)))
-    is_asked = plain.desk.dialog is not none
-    expect (linked.desk.dialog is not none) == is_asked
-    if is_asked {
-      answer = sim.one_of(["y{escape}", escape])
-      _ = plain.press_without_waiting(answer)
-      _ = linked.press_without_waiting(answer)
-      expect plain.desk.dialog is none and linked.desk.dialog is none
-    }
-
-    expect Fs.files.get("a.marble") == Fs.files.get("b.marble")
-    expect linked.desk.has_unsaved_work() == plain.desk.has_unsaved_work()
-    expect io.list(".").count(entry => entry.stat.kind is :link) == 6
-  }
 }

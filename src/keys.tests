@@ -1,109 +1,65 @@
-// These tests place the paper through the keys, and read the screen.
+// What each key does to the bath. The paper's keys are in src/paper.tests, and those for files in
+// src/desk.tests.
 import system { FakeDisk }
-import extra/term_ui as ui
-import ./paper { Paper, starting_paper }
-import ./window { Window, escape, last_row, screen_after, window_after }
+import ./window { Window, middle_row, screen_after }
 
 with Fs, Disk, FileInfo, FileControl = FakeDisk.new()
 
-// Returns the left, top, right and bottom of the outline, which has to be whole.
-fn outline(screen: Str) -> (Int, Int, Int, Int) {
-  cells = screen.lines().map(line => line.char_list())
-  top = cells.find_where(row => row.has('┌')) else panic("there's no top in {screen}")
-  bottom = cells.find_where(row => row.has('└')) else panic("there's no bottom in {screen}")
-  left = cells[top].find('┌') else panic("there's no left")
-  right = cells[top].find('┐') else panic("there's no right")
-  expect cells[bottom][left] == '└' and cells[bottom][right] == '┘'
-  for row in top + 1..bottom { expect cells[row][left] == '│' and cells[row][right] == '│' }
-  for at in left + 1..right { expect cells[top][at] == '─' and cells[bottom][at] == '─' }
-  (left, top, right, bottom)
+test "three presses of Space make rings" {
+  expect middle_row(screen_after("   ")) == "██░░▓▓▓▓▓+▓▓▓▓▓░░██"
 }
 
-test "P in an empty bath only says that there's nothing to print" {
-  tool = each("", "n", "c")
-  screen = screen_after(tool + "P")
-  expect last_row(screen) == "There's nothing to print."
-  expect screen.lines()[..23] == screen_after(tool).lines()[..23]
+test "keys pick the ink and the size" { expect middle_row(screen_after("5-- ")) == "▒+▒" }
+
+test "arrows move as h, j, k and l do, and Shift goes five times as far" {
+  expect screen_after("\x1b[A\x1b[C ") == screen_after("kl ")
+  expect screen_after("\x1b[1;2B\x1b[1;2D") == screen_after("jjjjjhhhhh")
+  expect screen_after("JH") == screen_after("jjjjjhhhhh") and screen_after("J") != screen_after("")
 }
 
-test "P puts down the needle or the comb, and shows the paper's outline, shape, size and keys" {
-  keys = " " + each("", "n", "c") + "P"
-  screen = screen_after(keys)
-  expect outline(screen) == (10, 1, 70, 21) and screen.contains("wide, size 4")
-  expect last_row(screen) == "←↑↓→ move  t turn  +/- size  enter print  esc/P put it away  ? help"
-  expect screen_after(keys + each("P", escape)) == screen_after(" ")
+test "u undoes, r redoes, and each says when it can't" {
+  expect screen_after("   u") == screen_after("  ") and screen_after("  xdu") == screen_after("  ")
+  expect screen_after("   uurr") == screen_after("   ")
+  expect screen_after("u").contains("nothing to undo") and screen_after("r").contains("to redo")
 }
 
-test "keys turn, size and move the paper, and leave the cursor and the sheet alone" {
-  window = window_after(" Ptt-L\x1b[A\x1b[1;2Bh")
-  expect window.desk.app.tool == :paper(Paper { shape: :square, size: 3, x: 1500, y: 1500 })
-  expect window.desk.app.cursor == window_after("").desk.app.cursor
-  expect window.desk.app.tray == window_after(" ").desk.app.tray and window.desk.app.drop_size == 2
+test "n dips the needle, and Esc lifts it" {
+  expect screen_after("n").contains("▼") and screen_after("n\x1b") == screen_after("")
+  expect screen_after("   KnJJn") != screen_after("   KJJ")
+  expect screen_after("   KnJJu") == screen_after("   KJJ")
 }
 
-test "the view holds the whole outline through a resize, and is as before afterward" {
+test "c shows the comb's teeth on each edge, and back and forth doesn't cancel out" {
+  screen = screen_after("c")
+  expect screen.lines()[0].count("↓") == 5 and screen.lines()[21].count("↑") == 4
+  expect screen.contains("→") and screen.contains("←") and screen.contains("comb ●●●●○")
+  expect screen_after("   cjk") != screen_after("   c")
+  expect screen_after("   cjkuu") == screen_after("   c")
+}
+
+test "p goes round the palettes, and can be undone" {
+  expect screen_after("p").contains("iznik") and screen_after("ppppp").contains("istanbul")
+  expect screen_after(" pu") == screen_after(" ") and screen_after(" pxd").contains("iznik")
+}
+
+test "a change of palette lifts the needle, so that no pull is split in two" {
+  expect not screen_after("njp").contains("▼")
+}
+
+test "x in an empty bath leaves the needle in, and a clearing lifts it" {
   var window = Window {}
-  before = window.press(" ")
-  expect outline(window.press("PtLj")) == (33, 2, 61, 21)
-  expect window.easel.picture?.viewport.pitch == 361
-
-  window.session.resize((40, 30))
-  expect outline(window.press("")) == (14, 7, 37, 22)
-  _ = window.press(each("\r", "P"))
-  _ = window.press(escape)
-  window.session.resize((80, 24))
-  expect window.press("").lines()[..22] == before.lines()[..22]
+  before = window.press("n")
+  expect window.press("x") == before and window.desk.app.tool is :needle(_)
+  expect not window.press("jxd").contains("▼") and window.desk.app.tray.sheet.moves.is_empty()
 }
 
-test "every other command puts the paper away first, and forgets the adjustments" {
-  key = each(" ", "b", "n", "c", "p", "3", "u", "r", "x", "s", "S", "o", "q")
-  var plain = window_after("  "), adjusted = window_after("  Pt+ll")
-  expect adjusted.press(key) == plain.press(key)
-  expect adjusted.desk.app.tray == plain.desk.app.tray
-  expect adjusted.desk.app.tray.sheet.paper == starting_paper
+test "? shows all of the help on an ordinary terminal, and no key marbles behind it" {
+  screen = screen_after("?")
+  for (_, text) in descriptions { expect screen.contains(text) }
+  for (_, text) in recipes { expect screen.contains(text) }
+  expect screen_after("? b?") == screen_after("")
 }
 
-test "s with the paper in hand saves it as it was last laid" {
-  expect screen_after(" sa\rP+s") == screen_after(" Sa\ry")
-}
-
-test "the paper stays in hand through the help, and through a key that's no command" {
-  var window = window_after(" P+?")
-  expect window.press(escape) == screen_after(" P+") and window.press("z") == screen_after(" P+")
-}
-
-test "t and Enter aren't commands without the paper" {
-  expect screen_after(" rt\r") == screen_after(" r")
-}
-
-test "the paper is part of the sheet, and laying it differently is one change" {
-  var window = window_after("     sa\r")
-  expect not window.press("P+{escape}").contains("unsaved")
-  expect window.press("P").contains("size 4")
-  expect window.press("+\r{escape}").contains("unsaved") and Fs.files.keys() == ["a.marble"]
-  expect not window.press("u").contains("unsaved") and window.desk.app.tray.sheet.moves.size == 5
-  expect window.press("P").contains("size 4")
-
-  // Laying it as it was doesn't even discard what can be redone.
-  _ = window.press("\r{escape}")
-  expect window.press("rP").contains("size 5")
-  expect window.press("xd P").contains("size 5")
-}
-
-test "a sheet reopens with its paper, which undo doesn't take off it" {
-  var window = window_after(" PtL\r{escape}")
-  _ = window.press("sa\r")
-  expect window_after("o\ru P").desk.app.tool
-    == :paper(Paper { shape: :tall, size: 4, x: 2500, y: 0 })
-}
-
-test "at 80 by 24, each tool's hints fit whole and name P" {
-  row = last_row(screen_after(" " + each("", "n", "c", "P")))
-  expect row.contains("P p") and (row.ends_with("? help") or row.ends_with("? help q quit"))
-}
-
-test "the paper can be in hand in a window of any size" {
-  var window = Window { session: ui.Session.new((each(0, 1, 2, 9), each(0, 2, 3, 4))) }
-  _ = window.press(" P" + each("---", "+++++L"))
-  expect window.desk.app.tool is :paper(_)
+test "pasted text and keys with Ctrl don't marble" {
+  expect screen_after(" \x1b[200~ xu qd\x1b[201~\x18\x15\x1b[5~") == screen_after(" ")
 }

@@ -1,12 +1,98 @@
-// These tests try each way of using a file on each kind of link that leads out of the working
-// folder. Anything in the log would be left on the marbler's terminal.
-import system { FakeDisk, FakeLog, FakeStdout }
+// Saves through links that stay in the working folder, and then each way of using a file on each
+// kind of link that leads out. Anything in the log would be left on the marbler's terminal.
+import sim
+import sockets { FakeSignals }
+import system { FakeDisk, FakeEnv, FakeLog, FakeStdin, FakeStdout }
+import unix { FakeTerminal }
+import extra/term_ui as ui
+import ./main { play }
 import ./print_command
-import ./window { Window, last_row, replace_question }
+import ./samples { moves_in }
+import ./window { Window, escape, last_row, replace_question }
 
-with Fs, Disk, FileInfo, FileControl = FakeDisk.new(),
+with Env = FakeEnv.new(),
+  Fs, Disk, FileInfo, FileControl = FakeDisk.new(),
   Log = FakeLog.new(),
-  Stdout, Console = FakeStdout.new()
+  Signals = FakeSignals.new(),
+  Stdin = FakeStdin { input: [], stays_open: true },
+  Stdout, Console = FakeStdout.new(),
+  Terminal = FakeTerminal.new()
+
+fn expect_link_to_tulips() {
+  expect file_details.link_target("latest.marble") == "tulips.marble"
+}
+
+test "a sheet that's opened through a link is saved to the file that it leads to" {
+  run_as_written()
+  play([], " stulips\rq")
+  file_details.make_symlink("tulips.marble", "latest.marble")
+  (line, opening) = each(("latest", ""), ("latest.marble", ""), ("", "o\r"))
+  play(line.words().map(word => "{word}"), "{opening} s Stulips\r Slatest\r qs")
+  expect moves_in("tulips.marble") == 5 and Signals.exit_signal is none
+  expect_link_to_tulips()
+}
+
+test "other work that's saved under a link's name replaces its target, but only after a yes" {
+  run_as_written()
+  play([], " stulips\rq")
+  file_details.make_symlink("tulips.marble", "latest.marble")
+  before = io.read("tulips.marble")
+  play([], "bslatest\r\x1bqd")
+  expect io.read("tulips.marble") == before
+
+  play([], "bslatest\ryq")
+  expect load("tulips.marble").moves is [:spatter(_)]
+  expect_link_to_tulips()
+}
+
+// Makes links that all lead to a.marble, each in another way, and returns their names.
+fn make_links_to_a() -> List<Text> {
+  io.make_folders("art/deep")
+  file_details.make_symlink("art/deep", "shelf")
+  file_details.make_symlink("../a.marble", "art/up")
+  file_details.make_symlink("a.marble", "beside.marble")
+  file_details.make_symlink("./beside.marble", "chained.marble")
+  file_details.make_symlink("/here/a.marble", "absolute.marble")
+  file_details.make_symlink("../here/a.marble", "around.marble")
+  file_details.make_symlink("shelf/../up", "winding.marble")
+  ["beside", "chained", "absolute", "around", "winding"]
+}
+
+test "a save through any link asks and writes just as a save to a plain file does" (
+  starts_on_file: Bool,
+) {
+  names = make_links_to_a() + ["a"]
+  var linked = Window { session: ui.Session.new((24, 8)) }
+  var plain = Window { session: ui.Session.new((24, 8)) }
+  if starts_on_file {
+    linked.desk.start_on(path_for_name(sim.one_of(names)))
+    plain.desk.start_on(path_for_name("b"))
+  }
+
+  for _ in 0..12 {
+    meddling = Sim.below(6)
+    for file in ["a.marble", "b.marble"] {
+      if meddling == 4 { io.remove("./{file}") }
+      if meddling == 5 { io.save("./{file}", "milk") }
+    }
+
+    keys = sim.one_of([" S@\r", "S@\r", " xd S@\r", " s"])
+    _ = plain.press_without_waiting(keys.replace("@", "b"))
+    _ = linked.press_without_waiting(keys.replace("@", sim.one_of(names)))
+    is_asked = plain.desk.dialog is not none
+    expect (linked.desk.dialog is not none) == is_asked
+    if is_asked {
+      answer = sim.one_of(["y{escape}", escape])
+      _ = plain.press_without_waiting(answer)
+      _ = linked.press_without_waiting(answer)
+      expect plain.desk.dialog is none and linked.desk.dialog is none
+    }
+
+    expect Fs.files.get("a.marble") == Fs.files.get("b.marble")
+    expect linked.desk.has_unsaved_work() == plain.desk.has_unsaved_work()
+    expect io.list(".").count(entry => entry.stat.kind is :link) == 6
+  }
+}
 
 const reason = "a link leads out of the working folder"
 

@@ -53,7 +53,7 @@ test "the file on the command line is made by the first save, and opened the nex
 }
 
 // Runs the tray with keys that should end in a quit. If they don't, a signal ends it.
-fn play(arguments: [Text], keys: Str) {
+pub fn play(arguments: [Text], keys: Str) {
   Env.arguments = arguments
   Stdin.after(1s, keys)
   Signals.after(1h, :term)
@@ -106,33 +106,6 @@ test "S knows the sheet's own file, however the command line spelled it" {
   spelling = each("a", "a.marble", "./a.marble", "/here/a.marble", "art/../a.marble", "link")
   play([spelling], " S{each("a", "a.marble")}\rq")
   expect moves_in("a.marble") == 2
-}
-
-fn expect_link_to_tulips() {
-  expect file_details.link_target("latest.marble") == "tulips.marble"
-}
-
-test "a sheet that's opened through a link is saved to the file that it leads to" {
-  run_as_written()
-  play([], " stulips\rq")
-  file_details.make_symlink("tulips.marble", "latest.marble")
-  (line, opening) = each(("latest", ""), ("latest.marble", ""), ("", "o\r"))
-  play(line.words().map(word => "{word}"), "{opening} s Stulips\r Slatest\r qs")
-  expect moves_in("tulips.marble") == 5 and Signals.exit_signal is none
-  expect_link_to_tulips()
-}
-
-test "other work that's saved under a link's name replaces its target, but only after a yes" {
-  run_as_written()
-  play([], " stulips\rq")
-  file_details.make_symlink("tulips.marble", "latest.marble")
-  before = io.read("tulips.marble")
-  play([], "bslatest\r\x1bqd")
-  expect io.read("tulips.marble") == before
-
-  play([], "bslatest\ryq")
-  expect sheet_file.load("tulips.marble").moves is [:spatter(_)]
-  expect_link_to_tulips()
 }
 
 test "S asks about a file that only has the same name as the sheet's own, and the same sheet" {

@@ -1,5 +1,5 @@
 // These tests lift prints through the keys, and read the files. Placing the paper is in
-// src/keys.tests, and signals are in src/main.tests.
+// src/paper.tests, and signals are in src/main.tests.
 import file_details
 import system { FakeDisk, FakeStdout }
 import extra/term_ui as ui

@@ -1,5 +1,4 @@
-// These tests type into the view, and read the screen.
-import io
+// What the screen shows: the bath, its animation and the status row.
 import sim
 import system { FakeDisk }
 import unicode
@@ -7,28 +6,14 @@ import ./flow { Point }
 import ./samples { Kind, any_moves }
 import ./sheet { Palette, Sheet }
 import ./sheet_file
-import ./window { Window, screen_after }
+import ./window { Window, middle_row, screen_after }
 
 with Fs, Disk, FileInfo, FileControl = FakeDisk.new()
-
-fn middle_row(screen: Str) -> Text { screen.lines()[11].trim() }
 
 test "the bath starts empty, with the cursor in the middle" {
   screen = screen_after("")
   expect screen.lines()[11] == " ".repeat(40) + "+"
   expect screen.contains("[1██] 2░░") and screen.contains("drop ●●●○○") and screen.contains("quit")
-}
-
-test "three presses of Space make rings" {
-  expect middle_row(screen_after("   ")) == "██░░▓▓▓▓▓+▓▓▓▓▓░░██"
-}
-
-test "keys pick the ink and the size" { expect middle_row(screen_after("5-- ")) == "▒+▒" }
-
-test "arrows move as h, j, k and l do, and Shift goes five times as far" {
-  expect screen_after("\x1b[A\x1b[C ") == screen_after("kl ")
-  expect screen_after("\x1b[1;2B\x1b[1;2D") == screen_after("jjjjjhhhhh")
-  expect screen_after("JH") == screen_after("jjjjjhhhhh") and screen_after("J") != screen_after("")
 }
 
 test "resizing and back shows the same picture, even by way of a tiny window" {
@@ -38,35 +23,6 @@ test "resizing and back shows the same picture, even by way of a tiny window" {
   _ = window.press("")
   window.session.resize((80, 24))
   expect window.press("") == before
-}
-
-test "u undoes, r redoes, and each says when it can't" {
-  expect screen_after("   u") == screen_after("  ") and screen_after("  xdu") == screen_after("  ")
-  expect screen_after("   uurr") == screen_after("   ")
-  expect screen_after("u").contains("nothing to undo") and screen_after("r").contains("to redo")
-}
-
-test "n dips the needle, and Esc lifts it" {
-  expect screen_after("n").contains("▼") and screen_after("n\x1b") == screen_after("")
-  expect screen_after("   KnJJn") != screen_after("   KJJ")
-  expect screen_after("   KnJJu") == screen_after("   KJJ")
-}
-
-test "c shows the comb's teeth on each edge, and back and forth doesn't cancel out" {
-  screen = screen_after("c")
-  expect screen.lines()[0].count("↓") == 5 and screen.lines()[21].count("↑") == 4
-  expect screen.contains("→") and screen.contains("←") and screen.contains("comb ●●●●○")
-  expect screen_after("   cjk") != screen_after("   c")
-  expect screen_after("   cjkuu") == screen_after("   c")
-}
-
-test "p goes round the palettes, and can be undone" {
-  expect screen_after("p").contains("iznik") and screen_after("ppppp").contains("istanbul")
-  expect screen_after(" pu") == screen_after(" ") and screen_after(" pxd").contains("iznik")
-}
-
-test "a change of palette lifts the needle, so that no pull is split in two" {
-  expect not screen_after("njp").contains("▼")
 }
 
 test "a drop is seen to spread" {
@@ -84,106 +40,6 @@ test "the comb is seen to cross the bath" {
   })
 
   expect rows == [0, 1, 10, 20]
-}
-
-test "a sheet is saved by name, reopened in another window and worked on" {
-  var first = Window {}, second = Window {}
-  expect first.press("p   KnJJncj").contains("unsaved")
-  expect first.press("sheart\r").contains("Saved ./heart.marble")
-  _ = first.press("Sa copy\r")
-
-  expect second.press("o").contains("a copy")
-  opened = second.press("\x1b[B\r")
-  expect opened.contains("iznik  heart.marble") and not opened.contains("unsaved")
-  expect second.desk.app.tray.sheet == first.desk.app.tray.sheet
-
-  expect second.press("uubs").contains("Saved ./heart.marble")
-  expect sheet_file.load("heart.marble").moves.size == 4
-}
-
-test "another sheet is replaced only after a yes" {
-  _ = screen_after(" sa\r")
-  var window = Window {}
-  expect window.press("  sa.marble\r").contains("Replace the file?")
-  expect window.press("\r \x1b").contains("unsaved") and sheet_file.load("a.marble").moves.size == 1
-  expect window.press("sa\rn").contains("Save the sheet as")
-  expect window.press("a\ry").contains("Saved") and sheet_file.load("a.marble").moves.size == 2
-}
-
-test "the keys under the question about replacing fit on one line" {
-  _ = screen_after(" sa\r")
-  expect screen_after(" sa\r").contains("y replace it  n use another name  escape go back")
-}
-
-test "a file that another window has saved since is replaced only after a yes" {
-  var window = Window {}
-  _ = window.press(" sa\r")
-  _ = screen_after("o\rbs")
-  expect window.press(" s").contains("Replace the file?")
-}
-
-test "a new sheet in a cleared bath isn't saved over the last one" {
-  expect screen_after(" sa\rxbs").contains("Save the sheet as")
-  expect screen_after(" sb\rxubs").contains("Saved ./b.marble")
-}
-
-test "nor is one that's started after undoing the clearing that started the saved one" {
-  expect screen_after(" xdbsa\ruuxd s").contains("Save the sheet as")
-  expect sheet_file.load("a.marble").moves is [:spatter(_)]
-
-  // Redo goes back to the saved sheet itself, which keeps its file.
-  expect screen_after(" xdbsb\ruurr s").contains("Saved ./b.marble")
-}
-
-test "a name that won't do is refused, and so is a file that isn't a sheet" {
-  expect screen_after("o").contains("no saved sheets")
-  expect screen_after(" s{each("", " ", "../a")}\r").contains("Type a name") and Fs.files.is_empty()
-
-  Fs.files["list.marble"] = copy "milk".bytes
-  expect screen_after("o\r").contains("list.marble isn't a marbled sheet")
-}
-
-test "a save that fails says why, and the sheet stays unsaved" {
-  Fs.free_bytes = 0
-  screen = screen_after(" sa\r")
-  expect screen.contains("Not saved") and screen.contains("unsaved")
-}
-
-fn quits_after(keys: Str) -> Bool {
-  var window = Window {}
-  _ = window.press_without_waiting(keys)
-  window.session.has_quit()
-}
-
-test "q asks first if there's unsaved work" {
-  expect quits_after("q") and quits_after(" uq") and quits_after(" sa\rq")
-  expect not quits_after(" q") and not quits_after(" qq\r ") and not quits_after(" sb\rpq")
-  expect quits_after(" qd") and quits_after(" qsc\r")
-  expect sheet_file.names() == ["a.marble", "b.marble", "c.marble"]
-}
-
-test "a quit that was called off doesn't happen at the next save" {
-  expect not quits_after(" q\x1bsa\r") and not quits_after(" qs\x1bsb\r")
-}
-
-test "a quit is called off if its save fails" {
-  Fs.free_bytes = 0
-  expect not quits_after(" qsa\r")
-}
-
-test "opening a sheet asks first if there's unsaved work" {
-  _ = screen_after(" sa\r")
-  var window = Window {}
-  expect window.press("   o\r").contains("isn't saved")
-  expect window.press("sb\r").contains("istanbul  a.marble")
-  expect sheet_file.load("b.marble").moves.size == 3 and window.desk.app.tray.sheet.moves.size == 1
-}
-
-test "? shows all of the help on an ordinary terminal, and no key marbles behind it" {
-  screen = screen_after("?")
-  for (_, text) in keys.descriptions { expect screen.contains(text) }
-  for (_, text) in keys.recipes { expect screen.contains(text) }
-  expect screen_after("? b?") == screen_after("")
 }
 
 type Stroke = Int where 0 <= it < 27
@@ -277,27 +133,6 @@ test "each half of each cell on the screen has the color of the ink at its place
   expect window.frame(:true_color).runs()[..9] == expected.runs()
 }
 
-test "a sheet that was given up for one that can't be opened stays in the tray, still unsaved" {
-  _ = screen_after(" sa\r")
-  var window = Window {}
-  _ = window.press("  o\r")
-  if each(true, false) { Fs.files["a.marble"] = copy "milk".bytes } else { io.remove("a.marble") }
-
-  screen = window.press("d")
-  expect screen.contains("Can't open") or screen.contains("isn't a marbled sheet")
-  expect window.desk.app.tray.sheet.moves.size == 2 and window.press("q").contains("isn't saved")
-}
-
-test "a file that can't be replaced keeps its sheet, and the quit is called off" {
-  _ = screen_after(" sa\r")
-  Fs.free_bytes = 0
-  expect not quits_after("  qsa\ry") and sheet_file.load("a.marble").moves.size == 1
-}
-
-test "pasted text and keys with Ctrl don't marble" {
-  expect screen_after(" \x1b[200~ xu qd\x1b[201~\x18\x15\x1b[5~") == screen_after(" ")
-}
-
 test "a held undo isn't painted key by key, even if each undo changes the zoom" {
   var window = Window { session: ui.Session.new((200, 12)) }
   _ = window.press("LLL L L ")
@@ -324,17 +159,6 @@ test "no key waits for a painting, and the picture catches up once the keys stop
 
   _ = window.press("")
   expect window.easel.is_finished(window.desk.app.tray.sheet.moves, window.desk.app.viewport)
-}
-
-test "a reopened sheet that's undone to bare water keeps its palette, and has no more to undo" {
-  _ = screen_after("pp sa\r")
-  screen = screen_after("o\ruu")
-  expect screen.contains("tulip") and screen.contains("nothing to undo")
-}
-
-test "an offer to bring the cleared sheet back doesn't outlast opening another" {
-  _ = screen_after(" sa\r")
-  expect screen_after("bxd").contains("Press u") and not screen_after("bxdo\r").contains("Press u")
 }
 
 fn Window.status_row(edit self, columns: Int) -> Text {
