@@ -3,7 +3,7 @@
 import file_details
 import system { FakeDisk }
 import ./samples { moves_in }
-import ./window { Window, escape, replace_question, screen_after }
+import ./window { Window, escape, last_row, replace_question, screen_after }
 
 with Fs, Disk, FileInfo, FileControl = FakeDisk.new()
 
@@ -67,6 +67,28 @@ test "a name that won't do is refused, and so is a file that isn't a sheet" {
 
   Fs.files["list.marble"] = copy "milk".bytes
   expect screen_after("o\r").contains("list.marble isn't a marbled sheet")
+}
+
+test "a typed name loses the spaces around it and gets its extension once, as a print's does" {
+  var window = Window {}
+  screen = window.press(" s.marble\r")
+  expect screen.contains(name_question) and last_row(screen) == "Type a name that has no / in it."
+  expect last_row(window.press("{escape}s a.marble \r")) == "Saved ./a.marble"
+  expect last_row(window.press("Sa.png\r")) == "Saved ./a.png.marble"
+  expect last_row(window.press("P\r\r")) == "Printed ./a.png"
+}
+
+test "opening says what's wrong with a file that isn't a sheet" {
+  io.save("junk.marble", "milk")
+  expect last_row(screen_after("o\r"))
+    .starts_with("junk.marble isn't a marbled sheet: must be JSON")
+}
+
+test "a folder can't be opened or saved over" {
+  io.make_folders("a.marble")
+  expect last_row(screen_after("o\r")) == "Can't open ./a.marble: it's a folder"
+  expect last_row(screen_after(" sa\r")) == "Not saved: ./a.marble: it's a folder"
+  expect Fs.files.is_empty()
 }
 
 test "a save that fails says why, and the sheet stays unsaved" {

@@ -1,7 +1,7 @@
 // What each key does to the bath. The paper's keys are in src/paper.tests, and those for files in
 // src/desk.tests.
 import system { FakeDisk }
-import ./window { Window, middle_row, screen_after }
+import ./window { Window, last_row, middle_row, screen_after, status_row, window_after }
 
 with Fs, Disk, FileInfo, FileControl = FakeDisk.new()
 
@@ -10,6 +10,14 @@ test "three presses of Space make rings" {
 }
 
 test "keys pick the ink and the size" { expect middle_row(screen_after("5-- ")) == "▒+▒" }
+
+test "= and _ work as + and - do, on the drop and on the paper" {
+  var window = Window {}
+  expect status_row(window.press("=")).contains("drop ●●●●○")
+  expect status_row(window.press("__")).contains("drop ●●○○○")
+  expect status_row(window.press(" P=")).contains("wide, size 5")
+  expect status_row(window.press("__")).contains("wide, size 3")
+}
 
 test "arrows move as h, j, k and l do, and Shift goes five times as far" {
   expect screen_after("\x1b[A\x1b[C ") == screen_after("kl ")
@@ -51,6 +59,40 @@ test "x in an empty bath leaves the needle in, and a clearing lifts it" {
   before = window.press("n")
   expect window.press("x") == before and window.desk.app.tool is :needle(_)
   expect not window.press("jxd").contains("▼") and window.desk.app.tray.sheet.moves.is_empty()
+}
+
+test "u and r with nothing to do lift the needle, but the comb stays through them, p and x" {
+  var window = Window {}
+  for (keys, notice) in [("nu", "There's nothing to undo."), ("nr", "There's nothing to redo.")] {
+    screen = window.press(keys)
+    expect last_row(screen) == notice and status_row(screen).contains("drop")
+  }
+
+  _ = window.press("c")
+  for key in ["u", "r", "p", "x"] { expect status_row(window.press(key)).contains("comb") }
+}
+
+test "each key leaves the needle and the comb in hand, or puts them down" {
+  // The keys, and then what's in hand after them if it was the needle, and if it was the comb.
+  (keys, after_needle, after_comb) = each([
+    (" ", "drop", "drop"),
+    ("b", "drop", "drop"),
+    ("\x1b", "drop", "drop"),
+    ("o\r", "drop", "drop"),
+    ("p", "drop", "comb"),
+    ("u", "drop", "comb"),
+    ("r", "drop", "comb"),
+    ("x", "drop", "comb"),
+    ("n", "drop", "needle"),
+    ("c", "comb", "drop"),
+    ("P", "wide", "wide"),
+    ("j3+t\r", "needle", "comb"),
+    ("sS\x1bo\x1b??", "needle", "comb"),
+  ])
+
+  (tool, expected) = each(("n", after_needle), ("c", after_comb))
+  var window = window_after(" sa\r" + tool)
+  expect status_row(window.press(keys)).contains(expected)
 }
 
 test "? shows all of the help on an ordinary terminal, and no key marbles behind it" {

@@ -8,7 +8,7 @@ import extra/term_ui as ui
 import ./main { play }
 import ./print_command
 import ./samples { moves_in }
-import ./window { Window, escape, last_row, replace_question }
+import ./window { Window, escape, last_row, replace_question, screen_after }
 
 with Env = FakeEnv.new(),
   Fs, Disk, FileInfo, FileControl = FakeDisk.new(),
@@ -43,6 +43,19 @@ test "other work that's saved under a link's name replaces its target, but only 
   play([], "bslatest\ryq")
   expect load("tulips.marble").moves is [:spatter(_)]
   expect_link_to_tulips()
+}
+
+test "a save through a link to a missing file makes that file, with no question" {
+  run_as_written()
+  file_details.make_symlink("next.marble", "latest.marble")
+  play(["latest"], " sq")
+  expect moves_in("next.marble") == 1
+  expect file_details.link_target("latest.marble") == "next.marble"
+
+  io.remove("next.marble")
+  var window = Window {}
+  window.desk.start_on("./latest.marble")
+  expect last_row(window.press(" s")) == "Saved ./latest.marble"
 }
 
 // Makes links that all lead to a.marble, each in another way, and returns their names.
@@ -166,6 +179,16 @@ test "--print gives one line for a link out, however it's named" {
     == names.map(name => "marble: can't print {name.display()}: {reason}")
 }
 
+test "a link that comes back by way of another link outside leads out, but such a path doesn't" {
+  io.save("a.marble", outside_sheet)
+  file_details.make_symlink("here", "/alias")
+  file_details.make_symlink("../alias/a.marble", "far.marble")
+  file_details.make_symlink("../here/a.marble", "near.marble")
+  expect print_command.run(["far", "near", "../alias/a.marble"]) == 1
+  expect Stdout.out == "Printed ./near.png\nPrinted ./a.png\n"
+  expect Log.lines == ["marble: can't print far: {reason}"]
+}
+
 test "a print isn't written through a link out, and the rescue passes one by" {
   make_link_out("rescued-1.marble")
   file_details.make_symlink("rescued-1.marble", "out.png")
@@ -201,4 +224,16 @@ test "links that go round in a loop, or through what isn't a folder, lead to no 
   expect load("loop") fails io.Error { reason: :invalid, .. }
   expect load("lost") fails io.Error { reason: :missing, .. }
   expect load("slashed") fails io.Error { reason: :not_folder, .. }
+}
+
+test "a print over a link that's broken on the way says how, and over any other is denied" {
+  io.save("a.marble", outside_sheet)
+  (target, why): (Path, Text) = each([
+    ("gone/a.png", "no such file or folder"),
+    ("a.marble/a.png", "it isn't a folder"),
+    ("a.marble", "access is denied"),
+  ])
+
+  file_details.make_symlink(target, "a.png")
+  expect last_row(screen_after(" P\ra\ry")) == "Not printed: {why}"
 }

@@ -124,6 +124,20 @@ test "a file that isn't a sheet is left alone" {
   expect Log.lines.any(line => line.contains("can't open"))
 }
 
+test "one line says what's wrong with a file that isn't a sheet" {
+  Env.arguments = ["junk"]
+  io.save("junk.marble", "milk")
+  expect main() == 1
+  expect Log.lines
+    == ["marble: can't open ./junk.marble: must be JSON, but has a syntax error at byte 0"]
+}
+
+test "a name on the command line keeps the spaces around it" {
+  run_as_written()
+  play([" a "], " sq")
+  expect Fs.files.keys() == [" a .marble"]
+}
+
 test "Ctrl-C and a hangup each keep the unsaved sheet, in a file of its own" {
   run_as_written()
   Stdin.after(1s, " \x03")

@@ -71,6 +71,13 @@ test "a sheet gets no print if it's unreadable, if the name is refused, or if th
     and big.ends_with("the disk is full")
 }
 
+test "a folder that has a sheet's name gets no print" {
+  io.make_folders("a.marble")
+  io.make_folders("a.png")
+  expect run(["a"]) == 1 and Fs.files.is_empty()
+  expect Log.lines == [`marble: can't print a: "./a.marble": it's a folder`]
+}
+
 test "a bath that was only combed prints as bare water" {
   _ = window_after("cjscombed\r")
   expect run(["combed"]) == 0

@@ -147,6 +147,15 @@ test "a print over a read-only file is refused before it's painted, and can take
   expect io.list_names(".") == ["a.png", "other.png"] and io.read("a.png") == "old"
 }
 
+test "a folder is asked about and then refused, and Esc has no print to call off" {
+  io.make_folders("a.png")
+  var window = Window {}
+  expect window.press(" P\ra\r").contains(replace_question)
+  screen = window.press("y")
+  expect last_row(screen) == "Not printed: it's a folder" and screen.contains(name_question)
+  expect last_row(window.press(escape)).starts_with("←↑↓→") and Fs.files.is_empty()
+}
+
 test "a print that's done isn't painted again after its write fails" {
   set_time_limit(120s)
   var window = Window {}

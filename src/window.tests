@@ -55,5 +55,7 @@ pub fn screen_after(keys: Str) -> Text {
 
 pub fn last_row(screen: Str) -> Text { screen.lines().last() else panic("the screen has no rows") }
 
+pub fn status_row(screen: Str) -> Text { screen.lines()[screen.lines().size - 2] }
+
 // Returns the row that the cursor starts in, at 80 by 24.
 pub fn middle_row(screen: Str) -> Text { screen.lines()[11].trim() }
