@@ -2,6 +2,7 @@
 import io
 import json
 import ./app { App, Command }
+import ./file_names
 import ./print { Print }
 import ./print_file { Target }
 import ./sheet { Sheet }
@@ -9,8 +10,6 @@ import ./sheet_file { LeadsOut, Occupied }
 import ./viewport { Cells }
 
 part printing
-
-const name_refusal = "Type a name that has no / in it."
 
 // The file that a sheet came from or was saved to. `held` is what was in it then, or none if it's
 // yet to be made, and `sheet_number` says which of the tray's sheets it belongs to.
@@ -209,13 +208,11 @@ pub fn Desk.ask_for_name(edit self) {
 }
 
 pub fn Desk.save_as(edit self, typed: Str) {
-  name = typed.trim().trim_suffix(sheet_file.extension)
-  if name.is_empty() or name.contains("/") {
-    @app.notice = name_refusal
+  path = sheet_file.path_for_name(typed) else {
+    @app.notice = file_names.refusal
     return
   }
 
-  path = sheet_file.path_for_name(name)
   if @path() is some(own) and sheet_file.is_same(own, path) { return @save() }
   @save_to(path, none)
 }
@@ -319,9 +316,10 @@ fn Desk.depart(edit self) {
 }
 
 fn Desk.open(edit self, name: Str) {
-  @load("./{name}") catch e {
+  path = file_names.path_of(name)
+  @load(path) catch e {
     @app.notice = match e {
-      LeadsOut(reason) => "Can't open ./{name}: {reason}"
+      LeadsOut(reason) => "Can't open {path.display()}: {reason}"
       io.Error(problem) => "Can't open {problem.unquoted()}"
       json.Error(problem) => "{name} isn't a marbled sheet: {problem}"
     }

@@ -49,7 +49,11 @@ pub fn follow_links(path: Path) -> Path {
 fn name_of_link_here(path: Path) -> Text? {
   name = system.decode_file_name((try path.name()).bytes)
   found = try io.stat_no_follow(path)
-  if found.kind is :link and io.stat_no_follow("./{name}") == found { name } else { none }
+  if found.kind is :link and io.stat_no_follow(file_names.path_of(name)) == found {
+    name
+  } else {
+    none
+  }
 }
 
 fn Walk.is_inside(self) -> Bool { is_within(@place, @folder) }

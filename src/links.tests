@@ -78,8 +78,8 @@ test "a save through any link asks and writes just as a save to a plain file doe
   var linked = Window { session: ui.Session.new((24, 8)) }
   var plain = Window { session: ui.Session.new((24, 8)) }
   if starts_on_file {
-    linked.desk.start_on(path_for_name(sim.one_of(names)))
-    plain.desk.start_on(path_for_name("b"))
+    linked.desk.start_on(file_names.path_of("{sim.one_of(names)}.marble"))
+    plain.desk.start_on(file_names.path_of("b.marble"))
   }
 
   for _ in 0..12 {

@@ -2,6 +2,7 @@
 import io
 import system { FsError }
 import unix { FileInfo }
+import ./file_names
 import ./sheet_file { Occupied }
 
 const extension = ".png"
@@ -57,13 +58,7 @@ pub fn offered_name(sheet_path: Path) -> Text {
 }
 
 // Returns the file for a name that was typed, or none if the name won't do.
-pub fn path_for_name(typed: Str) -> Path? {
-  name = typed.trim().trim_suffix(extension)
-  if name.is_empty() or name.contains("/") { return none }
-  file_name: Text = name + extension
-  path: Path = "./{file_name}"
-  path
-}
+pub fn path_for_name(typed: Str) -> Path? { file_names.path_for_typed(typed, extension) }
 
 pub fn is_taken(path: Path) -> Bool { io.exists(path) }
 

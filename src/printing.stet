@@ -27,7 +27,7 @@ pub fn Desk.print_as(edit self, take print: Print, typed: Str) {
   claim @keeps(old print) or identical(@dialog, old @dialog)
 
   path = print_file.path_for_name(typed) else {
-    @app.notice = name_refusal
+    @app.notice = file_names.refusal
     return
   }
 

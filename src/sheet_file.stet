@@ -3,6 +3,7 @@ import file_details
 import io
 import json
 import system
+import ./file_names
 import ./sheet { Sheet }
 
 part links
@@ -95,16 +96,16 @@ pub fn rescue(sheet: Sheet) -> Text {
   loop {
     number += 1
     name = "rescued-{number}{extension}"
-    io.save_new("./{name}", encode(sheet)) catch io.Error { reason: :exists, .. } { continue }
+    io.save_new(file_names.path_of(name), encode(sheet)) catch io.Error { reason: :exists, .. } {
+      continue
+    }
+
     return name
   }
 }
 
-// Returns the file in the working folder for a name that has no extension.
-pub fn path_for_name(name: Str) -> Path {
-  file_name: Text = name + extension
-  "./{file_name}"
-}
+// Returns the file for a name that was typed, or none if the name won't do.
+pub fn path_for_name(typed: Str) -> Path? { file_names.path_for_typed(typed, extension) }
 
 // Returns the file that a name on the command line stands for.
 pub fn path_for_argument(given: Path) -> Path {
@@ -115,7 +116,7 @@ pub fn path_for_argument(given: Path) -> Path {
   }
 
   if found is some(file) and file.kind is not :folder { return given }
-  path_for_name(name)
+  file_names.path_of(name + extension)
 }
 
 // Returns whether two paths are known to lead to one file. A failed lookup counts as no, so that a

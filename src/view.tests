@@ -2,6 +2,7 @@
 import sim
 import system { FakeDisk }
 import unicode
+import ./file_names
 import ./flow { Point }
 import ./samples { Kind, any_moves }
 import ./sheet { Palette, Sheet }
@@ -205,7 +206,7 @@ test "no name, tool or palette hides unsaved, and a row only loses what it has n
     name.add(sim.one_of(["b", " tulips", "花", "e\u{301}", "\tc", "\x07", "👩\u{200d}🎨"]))
   }
 
-  if has_name { window.desk.start_on(sheet_file.path_for_name(name)) }
+  if has_name { window.desk.start_on(file_names.path_of("{name}.marble")) }
   _ = window.press("p".repeat(Sim.below(5)) + " ")
   if not is_unsaved {
     _ = window.press(if has_name { "s" } else { "u" })
