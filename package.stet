@@ -3,7 +3,7 @@ stet 55 sha384:26ddffcae810c9e652173bd82c143449b901fbec22662ef3d37be99e9c436ea6b
 // All that this program may access. If its code needs more, stet check says what to add.
 limits src/main.stet
   may edit ., args
-  only src/sheet_file, src/print_file may use files
+  only src/sheet_file, src/print_file, src/links may use files
 
 // The script compares the files that the program has saved.
 limits test/run.stet

@@ -3,10 +3,11 @@ import io
 import json
 import ./app { App, Command }
 import ./file_names
+import ./links { LeadsOut }
 import ./print { Print }
 import ./print_file { Target }
 import ./sheet { Sheet }
-import ./sheet_file { LeadsOut, Occupied }
+import ./sheet_file { Occupied }
 import ./viewport { Cells }
 
 part printing

@@ -1,7 +1,10 @@
 // Where a path's links lead. The file library won't save through a link whose name was typed or
 // listed, and the runtime writes advice for programmers to standard error at any look outside the
 // working folder. So links are followed here, a name at a time, before a file is touched.
-part of sheet_file
+import file_details
+import io
+import system { FsError }
+import ./file_names
 
 // Linux takes more links than this for a loop.
 const max_links = 40
@@ -10,6 +13,42 @@ pub data LeadsOut {}
 
 pub LeadsOut is Shown {
   fn text(self) -> LogLine { "a link leads out of the working folder" }
+}
+
+pub type Destination =
+  // There's no better path to use than the one that was given.
+  | as_given
+  // Links lead to this file in the working folder, which needn't exist.
+  | target(Path)
+  // A path may leave the working folder by itself, but this one is taken out by a link.
+  | led_out
+  // A folder on the way can't be entered, or the links go round in a loop.
+  | blocked(FsError)
+
+// Returns a path to read and save the file that this one leads to.
+pub fn follow(path: Path) -> Path {
+  match destination_of(path) {
+    :led_out => fail LeadsOut {}
+    :target(file) if file_names.is_confined(path) => file
+    :blocked(reason) if file_names.is_confined(path) => fail io.error(path, reason)
+    // The library follows any other path's links itself, and reports what's in their way.
+    :target(_) | :blocked(_) | :as_given => path
+  }
+}
+
+pub fn destination_of(path: Path) -> Destination {
+  // A working folder that has been removed has no links, and a sheet elsewhere can still be saved.
+  folder = working_folder() else return :as_given
+  var walk = Walk { folder, place: folder }
+  walk.go(path.display()) catch e { return :blocked(e.reason) }
+  walk.come_back_by_alias(path)
+  walk.destination()
+}
+
+// Returns the names from the root down to the working folder, or none if that has been removed.
+fn working_folder() -> List<Text>? {
+  here = io.real_path(".") catch io.Error { reason: :missing, .. } { return none }
+  here.split('/').filter(name => not name.is_empty()).map(name => "{name}")
 }
 
 // `folder` is the working folder, and `place` is where the walk has got to. Each is a list of names
@@ -21,39 +60,9 @@ type Walk {
   was_led_out: Bool = false,
 }
 
-// Returns a path to read and save the file that this one leads to, which needn't exist. A path may
-// leave the working folder by itself, but not by a link.
-pub fn follow_links(path: Path) -> Path {
-  // A working folder that has been removed has no links, and a sheet elsewhere can still be saved.
-  here = io.real_path(".") catch io.Error { reason: :missing, .. } { return path }
-  folder = here.split('/').filter(name => not name.is_empty()).map(name => "{name}")
-  var walk = Walk { folder, place: folder }
-
-  // A name that was typed or listed starts with ./, and the library follows any other path's links.
-  needs_target = path.display().starts_with("./")
-  walk.go(path.display()) catch e {
-    if needs_target { fail io.error(path, e.reason) }
-    return path
-  }
-
-  // A path such as $PWD/a.marble can reach the working folder by a name that the walk doesn't know.
-  if not walk.is_inside() and not walk.was_led_out and name_of_link_here(path) is some(name) {
-    walk.go("{here}/{name}")
-  }
-
-  if walk.was_led_out and not walk.is_inside() { fail LeadsOut {} }
-  if needs_target and walk.links_followed > 0 { walk.path() else path } else { path }
-}
-
-// Returns a path's last name, if that's a link in the working folder.
-fn name_of_link_here(path: Path) -> Text? {
-  name = system.decode_file_name((try path.name()).bytes)
-  found = try io.stat_no_follow(path)
-  if found.kind is :link and io.stat_no_follow(file_names.path_of(name)) == found {
-    name
-  } else {
-    none
-  }
+fn Walk.destination(self) -> Destination {
+  if @was_led_out and not @is_inside() { return :led_out }
+  if @links_followed > 0 and @path() is some(file) { :target(file) } else { :as_given }
 }
 
 fn Walk.is_inside(self) -> Bool { is_within(@place, @folder) }
@@ -96,4 +105,21 @@ fn Walk.enter(edit self, name: Str) {
   _ = @place.pop()
   @go(system.decode_file_name(file_details.link_target(path)))
   if not @is_inside() { @was_led_out = true }
+}
+
+// A path such as $PWD/a.marble can reach the working folder by a link outside it, where the walk
+// has stopped. If the path ends at one of the folder's own links, the walk goes on from that.
+fn Walk.come_back_by_alias(edit self, path: Path) {
+  if @is_inside() or @was_led_out { return }
+  name = name_of_link_here(path) else return
+  @place = @folder
+  @enter(name)
+}
+
+// Returns a path's last name, if that's a link in the working folder.
+fn name_of_link_here(path: Path) -> Text? {
+  name = system.decode_file_name((try path.name()).bytes)
+  found = try io.stat_no_follow(path)
+  if found.kind is not :link { return none }
+  if io.stat_no_follow(file_names.path_of(name)) == found { name } else { none }
 }

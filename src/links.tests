@@ -8,6 +8,7 @@ import extra/term_ui as ui
 import ./main { play }
 import ./print_command
 import ./samples { moves_in }
+import ./sheet_file
 import ./window { Window, escape, last_row, replace_question, screen_after }
 
 with Env = FakeEnv.new(),
@@ -41,7 +42,7 @@ test "other work that's saved under a link's name replaces its target, but only 
   expect io.read("tulips.marble") == before
 
   play([], "bslatest\ryq")
-  expect load("tulips.marble").moves is [:spatter(_)]
+  expect sheet_file.load("tulips.marble").moves is [:spatter(_)]
   expect_link_to_tulips()
 }
 
@@ -194,7 +195,8 @@ test "a print isn't written through a link out, and the rescue passes one by" {
   file_details.make_symlink("rescued-1.marble", "out.png")
   var window = Window {}
   expect last_row(window.press(" P\rout\ry")) == "Not printed: {reason}"
-  expect rescue(window.desk.app.tray.sheet) == "rescued-2.marble" and Log.lines.is_empty()
+  expect sheet_file.rescue(window.desk.app.tray.sheet) == "rescued-2.marble"
+    and Log.lines.is_empty()
   expect_nothing_changed_outside()
 }
 
@@ -212,7 +214,7 @@ test "a sheet outside is still opened and saved by a path that no link takes out
     var window = Window {}
     window.desk.start_on(path)
     _ = window.press(" s")
-    expect load("/hereafter/one.marble").moves.size == done + 2
+    expect sheet_file.load("/hereafter/one.marble").moves.size == done + 2
   }
 }
 
@@ -221,9 +223,9 @@ test "links that go round in a loop, or through what isn't a folder, lead to no 
   file_details.make_symlink("loop", "loop")
   file_details.make_symlink("gone/../a.marble", "lost")
   file_details.make_symlink("a.marble/", "slashed")
-  expect load("loop") fails io.Error { reason: :invalid, .. }
-  expect load("lost") fails io.Error { reason: :missing, .. }
-  expect load("slashed") fails io.Error { reason: :not_folder, .. }
+  expect sheet_file.load("loop") fails io.Error { reason: :invalid, .. }
+  expect sheet_file.load("lost") fails io.Error { reason: :missing, .. }
+  expect sheet_file.load("slashed") fails io.Error { reason: :not_folder, .. }
 }
 
 test "a print over a link that's broken on the way says how, and over any other is denied" {

@@ -4,9 +4,10 @@ import io
 import json
 import printf
 import tasks
+import ./links { LeadsOut }
 import ./print { Print }
 import ./print_file { Target }
-import ./sheet_file { LeadsOut, Occupied }
+import ./sheet_file { Occupied }
 
 type Refusal = no_moves | no_name | taken(Path) | called_off
 

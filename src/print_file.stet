@@ -3,6 +3,7 @@ import io
 import system { FsError }
 import unix { FileInfo }
 import ./file_names
+import ./links { LeadsOut }
 import ./sheet_file { Occupied }
 
 const extension = ".png"
@@ -26,17 +27,19 @@ pub fn Target.replacing(path: Path) -> Target {
   claim if succeeds { result.path == path }
 
   doomed = io.stat_no_follow(path) else return Target.new(path)
-
-  // No link will do, but one that leads out has a reason of its own.
-  if doomed.kind is :link { _ = sheet_file.follow_links(path) }
-  check_replaceable(path, doomed) catch reason { fail io.error(path, reason) }
+  check_replaceable(path, doomed) catch FsError(reason) { fail io.error(path, reason) }
   Target { path, doomed }
 }
 
 fn check_replaceable(path: Path, found: io.Stat) {
   match found.kind {
     :file => check_writable(path)
-    :link => fail FsError.denied
+    // No link will do, but one that leads out or is blocked has a reason of its own.
+    :link => match links.destination_of(path) {
+      :led_out => fail LeadsOut {}
+      :blocked(reason) => fail reason
+      :target(_) | :as_given => fail FsError.denied
+    }
     :folder => fail FsError.is_folder
     else => fail FsError.not_file
   }

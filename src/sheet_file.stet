@@ -1,12 +1,9 @@
 // Sheets on disk. A file holds a sheet's whole history as JSON, so it can be worked on further.
-import file_details
 import io
 import json
-import system
 import ./file_names
+import ./links
 import ./sheet { Sheet }
-
-part links
 
 pub const extension = ".marble"
 
@@ -21,12 +18,12 @@ fn encode(sheet: Sheet) -> List<u8> {
 }
 
 spec fn is_where_it_leads(file: Path, path: Path) -> Bool {
-  last follow_links(path) returned found and found == file
+  last links.follow(path) returned found and found == file
 }
 
 pub fn load(path: Path) -> Sheet {
   claim never uses files except [files.read]
-  claim io.read.calls.size == 1 or (fails and follow_links(path) failed _)
+  claim io.read.calls.size == 1 or (fails and links.follow(path) failed _)
   claim before io.read(file) { is_where_it_leads(file, path) }
 
   // If the file holds what was written for a sheet, that very sheet comes back.
@@ -36,13 +33,13 @@ pub fn load(path: Path) -> Sheet {
     }
   }
 
-  json.decode_saved<Sheet>(io.read(follow_links(path)))
+  json.decode_saved<Sheet>(io.read(links.follow(path)))
 }
 
 // Returns whether a file holds this sheet now. One that can't be read doesn't.
 pub fn holds(path: Path, sheet: Sheet) -> Bool {
   // A pipe keeps nothing, and reading it could wait forever.
-  (io.stat(follow_links(path))?.kind is some(:file) and load(path) == sheet) catch _ { false }
+  (io.stat(links.follow(path))?.kind is some(:file) and load(path) == sheet) catch _ { false }
 }
 
 // Saves a sheet if the name is free, or if the file still holds `earlier`.
@@ -51,7 +48,7 @@ pub fn save(path: Path, sheet: Sheet, earlier: Sheet?) {
   claim before io.update(updated) { is_where_it_leads(updated, path) }
   claim if succeeds { io.update returned _ }
 
-  io.update(follow_links(path), contents => {
+  io.update(links.follow(path), contents => {
     claim if succeeds { json.spells(result, sheet) }
     claim succeeds == may_replace(contents, earlier)
 
@@ -79,7 +76,7 @@ pub fn save_over(path: Path, sheet: Sheet) {
   claim before io.update(updated) { is_where_it_leads(updated, path) }
   claim if succeeds { io.update returned _ }
 
-  io.update(follow_links(path), _ => {
+  io.update(links.follow(path), _ => {
     claim json.spells(result, sheet)
 
     encode(sheet)
@@ -111,7 +108,7 @@ pub fn path_for_name(typed: Str) -> Path? { file_names.path_for_typed(typed, ext
 pub fn path_for_argument(given: Path) -> Path {
   name = given.display()
   if name.ends_with(extension) or name.contains("/") { return given }
-  found = io.stat(follow_links(given)) catch io.Error { reason: :missing | :not_folder, .. } {
+  found = io.stat(links.follow(given)) catch io.Error { reason: :missing | :not_folder, .. } {
     none
   }
 
@@ -122,7 +119,7 @@ pub fn path_for_argument(given: Path) -> Path {
 // Returns whether two paths are known to lead to one file. A failed lookup counts as no, so that a
 // sheet whose own folder is out of reach can still be saved under another name.
 pub fn is_same(first: Path, second: Path) -> Bool {
-  io.is_same_file(follow_links(first), follow_links(second)) catch _ { false }
+  io.is_same_file(links.follow(first), links.follow(second)) catch _ { false }
 }
 
 // Returns the names of the sheets in the working folder.
