@@ -3,11 +3,11 @@ import io
 import json
 import ./app { App, Command }
 import ./file_names
-import ./links { LeadsOut }
 import ./print { Print }
 import ./print_file { Target }
 import ./sheet { Sheet }
 import ./sheet_file { Occupied }
+import ./trouble { Trouble, explain }
 import ./viewport { Cells }
 
 part printing
@@ -221,11 +221,10 @@ pub fn Desk.save_as(edit self, typed: Str) {
 fn Desk.save_to(edit self, path: Path, earlier: Sheet?) {
   claim @home == old @home or is_true_to_disk(@home)
 
-  sheet_file.save(path, @app.tray.sheet, earlier) catch e {
+  explain(path, () => sheet_file.save(path, @app.tray.sheet, earlier)) catch e {
     return match e {
       Occupied(_) => @dialog = :replace(path)
-      LeadsOut(reason) => @report_unsaved("{path.display()}: {reason}")
-      io.Error(problem) => @report_unsaved(problem.unquoted())
+      Trouble(problem) => @report_failed_save(problem)
     }
   }
 
@@ -236,18 +235,15 @@ fn Desk.save_to(edit self, path: Path, earlier: Sheet?) {
 pub fn Desk.save_over(edit self, path: Path) {
   claim before sheet_file.save_over(to, sheet) { to == path and sheet == (old self).app.tray.sheet }
 
-  sheet_file.save_over(path, @app.tray.sheet) catch e {
-    return match e {
-      LeadsOut(reason) => @report_unsaved("{path.display()}: {reason}")
-      io.Error(problem) => @report_unsaved(problem.unquoted())
-    }
+  explain(path, () => sheet_file.save_over(path, @app.tray.sheet)) catch problem {
+    return @report_failed_save(problem)
   }
 
   @note_saved(path)
 }
 
-fn Desk.report_unsaved(edit self, problem: Str) {
-  @app.notice = "Not saved: {problem}"
+fn Desk.report_failed_save(edit self, problem: Trouble) {
+  @app.notice = "Not saved: {problem.file_and_reason}"
   @go_back()
 }
 
@@ -318,10 +314,9 @@ fn Desk.depart(edit self) {
 
 fn Desk.open(edit self, name: Str) {
   path = file_names.path_of(name)
-  @load(path) catch e {
+  explain(path, () => @load(path)) catch e {
     @app.notice = match e {
-      LeadsOut(reason) => "Can't open {path.display()}: {reason}"
-      io.Error(problem) => "Can't open {problem.unquoted()}"
+      Trouble(problem) => "Can't open {problem.file_and_reason}"
       json.Error(problem) => "{name} isn't a marbled sheet: {problem}"
     }
   }

@@ -66,8 +66,7 @@ fn print_sheet(name: Path) -> Path {
 
   // Saving would refuse a name that's taken too, but only after minutes of painting.
   path = print_file.path_for_name(print_file.offered_name(source)) else fail Refusal.no_name
-  if print_file.is_taken(path) { fail Refusal.taken(path) }
-  target = Target.new(path)
+  target = Target.if_free(path) else fail Refusal.taken(path)
 
   var print = Print.of(sheet)
   while not print.is_done() {

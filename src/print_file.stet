@@ -21,6 +21,13 @@ pub fn Target.new(path: Path) -> Target {
   Target { path, doomed: none }
 }
 
+// Does the same, but returns none if the name is taken.
+pub fn Target.if_free(path: Path) -> Target? {
+  claim if succeeds and result is some(target) { target.path == path and target.doomed is none }
+
+  if is_taken(path) { none } else { Target.new(path) }
+}
+
 // Call this only when the marbler has agreed to lose what's there now.
 pub fn Target.replacing(path: Path) -> Target {
   claim never uses files except [files.read]
@@ -63,7 +70,7 @@ pub fn offered_name(sheet_path: Path) -> Text {
 // Returns the file for a name that was typed, or none if the name won't do.
 pub fn path_for_name(typed: Str) -> Path? { file_names.path_for_typed(typed, extension) }
 
-pub fn is_taken(path: Path) -> Bool { io.exists(path) }
+fn is_taken(path: Path) -> Bool { io.exists(path) }
 
 // Saves a print if the name is free, or if it's still that of the doomed file. A print can take
 // minutes, and a yes from before it doesn't cover a file that has come or changed since.

@@ -31,16 +31,11 @@ pub fn Desk.print_as(edit self, take print: Print, typed: Str) {
     return
   }
 
-  {
-    is_taken = print_file.is_taken(path)
-    @dialog = if is_taken {
-      :replace_print(print, path)
-    } else {
-      :printing(print, Target.new(path))
-    }
-  } catch e {
-    @report_unprinted(print, "{e.reason.error()}")
+  target = explain(path, () => Target.if_free(path)) catch problem {
+    return @report_failed_print(print, problem)
   }
+
+  @dialog = if target is some(free) { :printing(print, free) } else { :replace_print(print, path) }
 }
 
 // Call this only when the marbler has agreed to lose what the file holds.
@@ -49,11 +44,8 @@ pub fn Desk.print_over(edit self, take print: Print, path: Path) {
   claim @keeps(old print)
   claim before Target.replacing(replaced) { replaced == path }
 
-  target = Target.replacing(path) catch e {
-    return match e {
-      LeadsOut(reason) => @report_unprinted(print, "{reason}")
-      io.Error(problem) => @report_unprinted(print, "{problem.reason.error()}")
-    }
+  target = explain(path, () => Target.replacing(path)) catch problem {
+    return @report_failed_print(print, problem)
   }
 
   @dialog = :printing(print, target)
@@ -74,10 +66,10 @@ pub fn Desk.carry_on_printing(edit self, take print: Print, target: Target) {
     return
   }
 
-  print_file.save(target, print.encode()) catch e {
+  explain(target.path, () => print_file.save(target, print.encode())) catch e {
     return match e {
       Occupied(_) => @dialog = :replace_print(print, target.path)
-      io.Error(problem) => @report_unprinted(print, "{problem.reason.error()}")
+      Trouble(problem) => @report_failed_print(print, problem)
     }
   }
 
@@ -94,7 +86,7 @@ pub fn Desk.call_off_print(edit self) {
 
 // Says why, and asks for another name. This leaves out the name that was tried, since a long one
 // would push the reason off the row.
-fn Desk.report_unprinted(edit self, take print: Print, reason: Str) {
-  @app.notice = "Not printed: {reason}"
+fn Desk.report_failed_print(edit self, take print: Print, problem: Trouble) {
+  @app.notice = "Not printed: {problem.reason}"
   @dialog = :name_print(print, "")
 }
