@@ -132,6 +132,31 @@ pub fn App.comb_going(self, direction: Direction) -> Comb {
   Comb { direction, spacing, tooth: tooth.floor_mod(spacing) }
 }
 
+// Returns whether a command begins by putting down the tool in hand, which leaves the dropper.
+// Apart from these, an errand at the desk puts the paper away, and opening a sheet any tool.
+fn App.puts_tool_down(self, command: Command) -> Bool {
+  has_moves = not @tray.sheet.moves.is_empty()
+  match command {
+    :go(_, _) | :resize_tool(_) | :turn_paper => false
+    :lift_tool | :drop | :spatter | :toggle_needle | :toggle_comb => true
+    :pick_ink(_) | :lay_paper => @tool is :paper(_)
+    // These leave the needle no pull to carry on.
+    :next_palette | :undo | :redo => @tool is :paper(_) | :needle(_)
+    // An empty bath has nothing to clear or to print.
+    :clear => @tool is :paper(_) or (@tool is :needle(_) and has_moves)
+    :toggle_paper => @tool is :paper(_) or has_moves
+  }
+}
+
+// Forgets how the paper in hand was adjusted. Any other tool stays in hand.
+pub fn App.put_paper_away(edit self) {
+  if @tool is :paper(_) { @tool = :dropper }
+}
+
+spec fn works_on_paper(command: Command) -> Bool {
+  command is :go(_, _) | :resize_tool(_) | :toggle_paper | :turn_paper | :lay_paper
+}
+
 // Returns whether a command leaves the sheet and its history just as they are.
 spec fn is_idle(app: App, command: Command) -> Bool {
   match command {
@@ -205,10 +230,8 @@ pub fn App.obey(edit self, command: Command) {
   }
 
   @notice.clear()
-  if not works_on_paper(command) { @put_paper_away() }
-
-  // These leave the needle no pull to carry on.
-  if @tool is :needle(_) and command is :next_palette | :undo | :redo { @tool = :dropper }
+  held = @tool
+  if @puts_tool_down(command) { @tool = :dropper }
   match command {
     :go(direction, _) if @tool is :comb => @tray.perform(:make(:comb(@comb_going(direction))))
     :go(direction, pace) if @tool is :paper(paper) => @tool = :paper(moved(paper, direction, pace))
@@ -221,12 +244,12 @@ pub fn App.obey(edit self, command: Command) {
     }
     :drop => @let_drop_fall()
     :spatter => @spatter()
-    :toggle_needle => @tool = if @tool is :needle(_) { :dropper } else { :needle(false) }
-    :toggle_comb => @tool = if @tool is :comb { :dropper } else { :comb }
-    :toggle_paper => @toggle_paper()
-    :turn_paper => if @tool is :paper(paper) { @tool = :paper(paper.turned()) }
-    :lay_paper => @lay_paper()
-    :lift_tool => @tool = :dropper
+    :toggle_needle => if held is not :needle(_) { @tool = :needle(false) }
+    :toggle_comb => if held is not :comb { @tool = :comb }
+    :toggle_paper => if held is not :paper(_) { @take_paper() }
+    :turn_paper => if held is :paper(paper) { @tool = :paper(paper.turned()) }
+    :lay_paper => if held is :paper(paper) { @lay(paper) }
+    :lift_tool => {}
     :next_palette => @tray.perform(:recolor(@tray.sheet.palette.following()))
     :clear => @clear()
     :undo => if not @tray.undo() { @notice = "There's nothing to undo." }
@@ -237,19 +260,8 @@ pub fn App.obey(edit self, command: Command) {
   @resize(@viewport.columns, @viewport.rows)
 }
 
-fn works_on_paper(command: Command) -> Bool {
-  command is :go(_, _) | :resize_tool(_) | :toggle_paper | :turn_paper | :lay_paper
-}
-
-// Forgets how the paper in hand was adjusted. Any other tool stays in hand.
-pub fn App.put_paper_away(edit self) {
-  if @tool is :paper(_) { @tool = :dropper }
-}
-
-fn App.toggle_paper(edit self) {
-  if @tool is :paper(_) {
-    @put_paper_away()
-  } else if @tray.sheet.moves.is_empty() {
+fn App.take_paper(edit self) {
+  if @tray.sheet.moves.is_empty() {
     @notice = "There's nothing to print."
   } else {
     @tool = :paper(@tray.sheet.paper)
@@ -262,9 +274,9 @@ fn moved(paper: Paper, direction: Direction, pace: Pace) -> Paper {
   placed
 }
 
-fn App.lay_paper(edit self) {
-  :paper(paper) = @tool else return
-  @tool = :dropper
+fn App.lay(edit self, paper: Paper) {
+  proved require @tool is :dropper
+
   if paper != @tray.sheet.paper { @tray.perform(:lay(paper)) }
 }
 
@@ -293,14 +305,18 @@ fn App.step(edit self, direction: Direction) {
 }
 
 fn App.let_drop_fall(edit self) {
+  proved require @tool is :dropper
+
   drop = Drop { center: @cursor, radius: drop_radii[@drop_size], ink: @ink() }
   @tray.perform(:make(:drop(drop)))
-  (@tool, @is_ink_fresh) = (:dropper, false)
+  @is_ink_fresh = false
 }
 
 // Scatters drops of every ink over the whole screen, for the stone pattern that most ebru starts
 // as.
 fn App.spatter(edit self) {
+  proved require @tool is :dropper
+
   largest = drop_radii[@drop_size]
   var drops = List<Drop>()
   for count in 0..drops_in_a_spatter {
@@ -310,12 +326,12 @@ fn App.spatter(edit self) {
   }
 
   @tray.perform(:make(:spatter(drops)))
-  @tool = :dropper
 }
 
 fn App.clear(edit self) {
+  proved require @tool is not :needle(_) or @tray.sheet.moves.is_empty()
+
   if @tray.sheet.moves.is_empty() { return }
-  if @tool is :needle(_) { @tool = :dropper }
   @clearings += 1
   @tray.perform(:clear(@clearings))
   @notice = "The bath is clear. Press u to bring the sheet back."

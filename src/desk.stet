@@ -31,6 +31,9 @@ pub type Dialog =
 // The ways to leave the sheet that's in the tray.
 pub type Departure = quit | open(name: Text) | clear
 
+// What a key can ask of the desk. Each of these turns from the bath to a file or a question.
+pub type Errand = save | save_as | open | clear | quit
+
 pub type Desk {
   pub readonly app: App,
   pub readonly dialog: Dialog? = none,
@@ -128,7 +131,7 @@ pub fn Desk.obey(edit self, command: Command) {
 
   claim @home == old @home or @home is none
 
-  if command is :clear { return @leave(:clear) }
+  if command is :clear { return @run_errand(:clear) }
 
   was_all_undone = @is_saved_sheet_all_undone()
   is_laying = command is :lay_paper and @app.tool is :paper(_)
@@ -198,15 +201,23 @@ pub fn Desk.seems_unsaved(self) -> Bool {
   not @is_bare() and (@path() is none or @home?.held != @app.tray.sheet)
 }
 
-pub fn Desk.save(edit self) {
+// Puts the paper away first, even if the errand is then backed out of.
+pub fn Desk.run_errand(edit self, errand: Errand) {
   @app.put_paper_away()
+  match errand {
+    :save => @save()
+    :save_as => @ask_for_name()
+    :open => @offer_sheets()
+    :clear => @leave(:clear)
+    :quit => @leave(:quit)
+  }
+}
+
+pub fn Desk.save(edit self) {
   if @path() is some(path) { @save_to(path, @home?.held) } else { @ask_for_name() }
 }
 
-pub fn Desk.ask_for_name(edit self) {
-  @app.put_paper_away()
-  @dialog = :name("")
-}
+pub fn Desk.ask_for_name(edit self) { @dialog = :name("") }
 
 pub fn Desk.save_as(edit self, typed: Str) {
   path = sheet_file.path_for_name(typed) else {
@@ -259,8 +270,7 @@ fn Desk.note_saved(edit self, path: Path) {
   @depart()
 }
 
-pub fn Desk.offer_sheets(edit self) {
-  @app.put_paper_away()
+fn Desk.offer_sheets(edit self) {
   names = sheet_file.names() catch e {
     @app.notice = "Can't list the sheets: {e.unquoted()}"
     return
@@ -289,7 +299,6 @@ pub fn Desk.leave(edit self, take departure: Departure) {
   }
 
   @app.notice.clear()
-  @app.put_paper_away()
   @departure = departure
   if @has_unsaved_work() { @dialog = :unsaved } else { @depart() }
 }

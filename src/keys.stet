@@ -1,9 +1,10 @@
-// What each key does to the bath.
+// What each key does while no dialog is open. src/dialogs.stet has the keys of each dialog.
+import extra/term_ui as ui
 import extra/tui { Event }
 import ./app { Command, Tool }
+import ./desk { Desk }
 import ./sheet { Direction, Ink }
 
-// The keys for files and dialogs are described here too, and src/view.stet handles those.
 pub const descriptions: [(Str, Str)] = [
   ("arrows, hjkl", "move the cursor, and with Shift move it further"),
   ("space", "let a drop fall. More on the same spot make rings"),
@@ -25,7 +26,19 @@ pub const recipes: [(Str, Str)] = [
   ("Scales", "feathers, then - - and right"),
 ]
 
-pub fn command_for(event: Event, tool: Tool) -> Command? {
+pub fn listen(edit desk: Desk) {
+  if ui.is_pressed(:char('s')) { desk.run_errand(:save) }
+  if ui.is_pressed(:char('S')) { desk.run_errand(:save_as) }
+  if ui.is_pressed(:char('o')) { desk.run_errand(:open) }
+  if ui.is_pressed(:char('q')) { desk.run_errand(:quit) }
+  if ui.is_pressed(:char('?')) { desk.put_up(:help) }
+  ui.on_event(event => {
+    desk.obey(command_for(event, desk.app.tool) else return false)
+    true
+  })
+}
+
+fn command_for(event: Event, tool: Tool) -> Command? {
   :key(key, mods) = event else return none
   if mods is not :plain | :shift { return none }
   if key is :escape { return :lift_tool }

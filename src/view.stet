@@ -27,16 +27,7 @@ pub fn show(edit desk: Desk, edit easel: Easel, support: ColorSupport) {
     ui.label(desk.app.notice, style: Style { bold: true })
   }
 
-  if ui.is_pressed(:char('s')) { desk.save() }
-  if ui.is_pressed(:char('S')) { desk.ask_for_name() }
-  if ui.is_pressed(:char('o')) { desk.offer_sheets() }
-  if ui.is_pressed(:char('?')) { desk.put_up(:help) }
-  if ui.is_pressed(:char('q')) { desk.leave(:quit) }
-  ui.on_event(event => {
-    desk.obey(keys.command_for(event, desk.app.tool) else return false)
-    true
-  })
-
+  keys.listen(edit desk)
   dialogs.show(edit desk)
   if desk.has_quit { ui.quit() }
 }
