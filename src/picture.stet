@@ -5,7 +5,7 @@ import ./sheet { Ink }
 import ./viewport { Viewport }
 
 pub const batch_size = 64
-pub const no_ink = -1
+const no_ink = -1
 
 // `pixels` goes line by line from the top, with none for bare water.
 pub data Picture { viewport: Viewport, pixels: List<Ink?> }
@@ -23,25 +23,43 @@ pub spec fn Picture.is_of(self, flows: [Flow]) -> Bool {
 pub fn Picture.paint(flows: [Flow], viewport: Viewport) -> Picture {
   claim result.viewport == viewport and result.is_of(flows)
 
-  count = 2 * viewport.rows * viewport.columns
+  (columns, lines) = (viewport.columns, 2 * viewport.rows)
+  count = lines * columns
   starts = List.filled_by(count.ceil_div(batch_size), batch => batch * batch_size)
-  batches = cores.map(starts, start => paint_batch(flows, viewport, start))
+  batches = cores.map(starts, start => {
+    paint_batch(flows, columns, lines, start, (x, y) => viewport.pixel_center(x, y))
+  })
+
   pixels = List.filled_by(count, at => Ink.of(batches[at / batch_size][at % batch_size]))
   Picture { viewport, pixels }
 }
 
-// Returns the inks of the pixels from `start` on.
-fn paint_batch(flows: [Flow], viewport: Viewport, start: Int) -> [Int; batch_size] {
-  require 0 <= start < 2 * viewport.rows * viewport.columns
+// Returns the inks of a grid's pixels from `start` on, for the screen or for a print. `center_of`
+// says where in the bath each one is. This is inline so that each caller's sizes make it faster.
+pub inline fn paint_batch(
+  flows: [Flow],
+  columns: Size,
+  lines: Size,
+  start: Int,
+  center_of: fn(Size, Size) -> Point,
+) -> [Int; batch_size] {
+  require 0 <= start < columns * lines
 
   claim every k in 0..batch_size {
-    result[k] == (pixel_ink(flows, viewport, start + k) else no_ink)
+    result[k]
+      == (traced_ink(flows, center_of((start + k) % columns, (start + k) / columns)) else no_ink)
   }
 
-  columns = viewport.columns
   var xs = [0.0; batch_size], ys = [0.0; batch_size]
   for k in 0..batch_size {
-    center = viewport.pixel_center((start + k) % columns, (start + k) / columns)
+    invariant every done in 0..k {
+      identical(
+        Point { x: xs[done], y: ys[done] },
+        center_of((start + done) % columns, (start + done) / columns),
+      )
+    }
+
+    center = center_of((start + k) % columns, (start + k) / columns)
     (xs[k], ys[k]) = (center.x, center.y)
   }
 
@@ -53,7 +71,7 @@ fn paint_batch(flows: [Flow], viewport: Viewport, start: Int) -> [Int; batch_siz
 //
 // A point that has found its drop is still rewound with the others, and its position is then
 // meaningless.
-pub simd fn trace_batch(
+simd fn trace_batch(
   flows: [Flow],
   take xs: [F64; batch_size],
   take ys: [F64; batch_size],

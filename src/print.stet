@@ -4,7 +4,7 @@ import cores
 import ./flow { Flow, history_of, traced_ink }
 import ./paints { position, rgb_colors }
 import ./paper { Paper }
-import ./picture { batch_size, no_ink, trace_batch }
+import ./picture { batch_size, paint_batch }
 import ./png
 import ./sheet { Ink, Sheet }
 
@@ -70,26 +70,12 @@ fn paint(flows: [Flow], paper: Paper, first: Size, count: Size) -> List<u8> {
   claim every at in 0..count { result[at] == position(pixel_ink(flows, paper, first + at)) }
 
   starts = List.filled_by(count.ceil_div(batch_size), batch => first + batch * batch_size)
-  batches = cores.map(starts, start => paint_batch(flows, paper, start))
+  shape = paper.shape
+  batches = cores.map(starts, start => {
+    paint_batch(flows, shape.columns, shape.lines, start, (x, y) => paper.pixel_center(x, y))
+  })
+
   List.filled_by(count, at => u8(position(Ink.of(batches[at / batch_size][at % batch_size]))))
-}
-
-// Returns the inks of the pixels from `start` on.
-fn paint_batch(flows: [Flow], paper: Paper, start: Int) -> [Int; batch_size] {
-  require 0 <= start < paper.shape.pixel_count()
-
-  claim every k in 0..batch_size {
-    result[k] == (pixel_ink(flows, paper, start + k) else no_ink)
-  }
-
-  columns = paper.shape.columns
-  var xs = [0.0; batch_size], ys = [0.0; batch_size]
-  for k in 0..batch_size {
-    center = paper.pixel_center((start + k) % columns, (start + k) / columns)
-    (xs[k], ys[k]) = (center.x, center.y)
-  }
-
-  trace_batch(flows, xs, ys)
 }
 
 // Returns the print as a PNG file.
