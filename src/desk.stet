@@ -285,10 +285,24 @@ fn Desk.offer_sheets(edit self) {
 
 pub fn Desk.put_up(edit self, take dialog: Dialog) { @dialog = dialog }
 
+// Keeps what has been typed so far in the dialog that asks for a sheet's or a print's name.
+pub fn Desk.type_name(edit self, typed: Str) {
+  if edit @dialog is some(:name(name) | :name_print(_, name)) { name = typed }
+}
+
+// Saves or prints under the name that has been typed.
+pub fn Desk.enter_name(edit self) {
+  match copy @dialog {
+    some(:name(typed)) => @save_as(typed)
+    some(:name_print(print, typed)) => @print_as(print, typed)
+    else => panic("no name is being asked for")
+  }
+}
+
 pub fn Desk.clear_notice(edit self) { @app.notice.clear() }
 
 // Closes the dialog, and stays with this sheet.
-pub fn Desk.go_back(edit self) { (@dialog, @departure) = (none, none) }
+fn Desk.go_back(edit self) { (@dialog, @departure) = (none, none) }
 
 // Leaves this sheet, but asks first if that would lose any work.
 pub fn Desk.leave(edit self, take departure: Departure) {

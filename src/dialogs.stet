@@ -1,4 +1,4 @@
-// The boxes that open over the bath. Esc closes each of them, and changes nothing.
+// The boxes that open over the bath. Esc closes each of them, and changes no sheet or file.
 import extra/term_ui as ui
 import extra/tui { Run, Style }
 import ./desk { Desk }
@@ -20,11 +20,11 @@ pub fn show(edit desk: Desk) {
   })
 
   match dialog {
-    :name(typed) => ask_for_name(edit desk, typed)
+    :name(typed) => ask_for_name(edit desk, "Save the sheet as", typed)
     :replace(path) => confirm_replacing(edit desk, path)
     :choose(names, selected) => choose_sheet(edit desk, names, selected)
     :unsaved => offer_to_save(edit desk)
-    :name_print(print, typed) => ask_for_print_name(edit desk, print, typed)
+    :name_print(_, typed) => ask_for_name(edit desk, "Name the print", typed)
     :replace_print(print, path) => confirm_printing_over(edit desk, print, path)
     :printing(print, target) => make_print(edit desk, print, target)
     :help => show_help(edit desk)
@@ -36,15 +36,15 @@ spec fn was_just_pressed(char: Char) -> Bool {
 }
 
 fn footer(edit desk: Desk) {
-  if ui.is_pressed(:escape, help: "go back") { desk.go_back() }
+  if ui.is_pressed(:escape, help: "go back") { desk.back_out() }
   ui.key_help()
 }
 
-fn ask_for_name(edit desk: Desk, take typed: Text) {
-  ui.dialog("name", "Save the sheet as", gap: 1, () => {
+fn ask_for_name(edit desk: Desk, title: Str, take typed: Text) {
+  ui.dialog(title, title, gap: 1, () => {
     is_entered = ui.text_input("name", edit typed, placeholder: "a name, and then Enter")
-    desk.put_up(:name(typed))
-    if is_entered { desk.save_as(typed) }
+    desk.type_name(typed)
+    if is_entered { desk.enter_name() }
     footer(edit desk)
   })
 }
@@ -82,25 +82,6 @@ fn offer_to_save(edit desk: Desk) {
   })
 }
 
-// Once a print is under way, going back loses it, and the last row says so.
-fn print_footer(edit desk: Desk, print: Print) {
-  if print.painted > 0 { call_off_footer(edit desk) } else { footer(edit desk) }
-}
-
-fn call_off_footer(edit desk: Desk) {
-  if ui.is_pressed(:escape, help: "go back") { desk.call_off_print() }
-  ui.key_help()
-}
-
-fn ask_for_print_name(edit desk: Desk, print: Print, take typed: Text) {
-  ui.dialog("name print", "Name the print", gap: 1, () => {
-    is_entered = ui.text_input("name", edit typed, placeholder: "a name, and then Enter")
-    desk.put_up(:name_print(print, typed))
-    if is_entered { desk.print_as(print, typed) }
-    print_footer(edit desk, print)
-  })
-}
-
 fn confirm_printing_over(edit desk: Desk, print: Print, path: Path) {
   claim before Target.replacing(replaced) { replaced == path and was_just_pressed('y') }
 
@@ -108,7 +89,7 @@ fn confirm_printing_over(edit desk: Desk, print: Print, path: Path) {
     ui.text("{path.display()} is already there, and would be lost.")
     if ui.is_pressed(:char('y'), help: "replace it") { desk.print_over(print, path) }
     if ui.is_pressed(:char('n'), help: "use another name") { desk.put_up(:name_print(print, "")) }
-    print_footer(edit desk, print)
+    footer(edit desk)
   })
 }
 
@@ -122,7 +103,7 @@ fn make_print(edit desk: Desk, print: Print, target: Target) {
       ui.label("{100 * print.painted / print.size()}%", align: :right, width: :fixed(4))
     })
 
-    call_off_footer(edit desk)
+    footer(edit desk)
   })
 }
 
@@ -130,7 +111,7 @@ fn show_help(edit desk: Desk) {
   ui.dialog("help", "Paper marbling tray", width: :fixed(72), gap: 1, () => {
     help_table(keys.descriptions)
     help_table(keys.recipes)
-    if ui.is_pressed(:char('?')) { desk.go_back() }
+    if ui.is_pressed(:char('?')) { desk.back_out() }
     footer(edit desk)
   })
 }

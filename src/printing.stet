@@ -77,10 +77,19 @@ pub fn Desk.carry_on_printing(edit self, take print: Print, target: Target) {
   @go_back()
 }
 
-pub fn Desk.call_off_print(edit self) {
+fn Desk.is_print_under_way(self) -> Bool {
+  match @dialog {
+    some(:printing(_, _)) => true
+    some(:name_print(print, _) | :replace_print(print, _)) => print.painted > 0
+    else => false
+  }
+}
+
+// Goes back from any dialog. That loses a print that's under way, and the last row then says so.
+pub fn Desk.back_out(edit self) {
   claim only_prints(old self, self)
 
-  @app.notice = "Not printed: it was called off."
+  if @is_print_under_way() { @app.notice = "Not printed: it was called off." }
   @go_back()
 }
 
