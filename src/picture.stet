@@ -23,27 +23,26 @@ pub spec fn Picture.is_of(self, flows: [Flow]) -> Bool {
 pub fn Picture.paint(flows: [Flow], viewport: Viewport) -> Picture {
   claim result.viewport == viewport and result.is_of(flows)
 
-  (columns, lines) = (viewport.columns, 2 * viewport.rows)
-  count = lines * columns
+  count = 2 * viewport.rows * viewport.columns
   starts = List.filled_by(count.ceil_div(batch_size), batch => batch * batch_size)
   batches = cores.map(starts, start => {
-    paint_batch(flows, columns, lines, start, (x, y) => viewport.pixel_center(x, y))
+    paint_batch(flows, viewport.columns, start, (x, y) => viewport.pixel_center(x, y))
   })
 
   pixels = List.filled_by(count, at => Ink.of(batches[at / batch_size][at % batch_size]))
   Picture { viewport, pixels }
 }
 
-// Returns the inks of a grid's pixels from `start` on, for the screen or for a print. `center_of`
-// says where in the bath each one is. This is inline so that each caller's sizes make it faster.
+// Returns the inks of the pixels from `start` on, for the screen or for a print. A line has
+// `columns` pixels, and `center_of` says where in the bath each one is. Inlining this, and stepping
+// along the line in place of dividing, keep it as fast as a painter that only knows one grid.
 pub inline fn paint_batch(
   flows: [Flow],
   columns: Size,
-  lines: Size,
-  start: Int,
+  start: Size,
   center_of: fn(Size, Size) -> Point,
 ) -> [Int; batch_size] {
-  require 0 <= start < columns * lines
+  require columns > 0
 
   claim every k in 0..batch_size {
     result[k]
@@ -51,7 +50,9 @@ pub inline fn paint_batch(
   }
 
   var xs = [0.0; batch_size], ys = [0.0; batch_size]
+  var column = start % columns, line = start / columns
   for k in 0..batch_size {
+    invariant column == (start + k) % columns and line == (start + k) / columns
     invariant every done in 0..k {
       identical(
         Point { x: xs[done], y: ys[done] },
@@ -59,8 +60,9 @@ pub inline fn paint_batch(
       )
     }
 
-    center = center_of((start + k) % columns, (start + k) / columns)
+    center = center_of(column, line)
     (xs[k], ys[k]) = (center.x, center.y)
+    (column, line) = if column + 1 < columns { (column + 1, line) } else { (0, line + 1) }
   }
 
   trace_batch(flows, xs, ys)

@@ -70,9 +70,8 @@ fn paint(flows: [Flow], paper: Paper, first: Size, count: Size) -> List<u8> {
   claim every at in 0..count { result[at] == position(pixel_ink(flows, paper, first + at)) }
 
   starts = List.filled_by(count.ceil_div(batch_size), batch => first + batch * batch_size)
-  shape = paper.shape
   batches = cores.map(starts, start => {
-    paint_batch(flows, shape.columns, shape.lines, start, (x, y) => paper.pixel_center(x, y))
+    paint_batch(flows, paper.shape.columns, start, (x, y) => paper.pixel_center(x, y))
   })
 
   List.filled_by(count, at => u8(position(Ink.of(batches[at / batch_size][at % batch_size]))))
