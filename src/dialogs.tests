@@ -1,5 +1,6 @@
 // Two marblers share a folder, and each does a drawn mix of things through the keys. A model that's
-// written from NOTES.md says which questions each has to be asked, and what every file then holds.
+// written from the rules in README.md and NOTES.md says which questions each has to be asked, and
+// what every file then holds.
 import io
 import json
 import sim
