@@ -86,6 +86,7 @@ pub fn Tray.sheet_number(self) -> Int {
   claim result == sheet_number_after(@steps)
 
   for at, step in reverse @steps {
+    // None of the steps that have been passed is a clearing.
     invariant sheet_number_after(@steps[..at]) == sheet_number_after(@steps)
 
     if step is :clear(number) { return number }
